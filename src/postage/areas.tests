@@ -1,0 +1,52 @@
+fn area(name: Name, parent: Name?, codes: List<Name> = []) -> Area {
+  Area { name, level: "any", parent, codes }
+}
+
+fn capital() -> Hierarchy {
+  Hierarchy([
+    area("mixed", none),
+    area("20001", "200", ["20001"]),
+    area("200", "mixed", ["200??"]),
+    area("virginia", "mixed", ["22???", "20041"]),
+    area("london", none, ["N1 ???", "N10 ???"]),
+  ])
+}
+
+test "a code belongs to the area that lists it most exactly" {
+  expect capital().narrowest_for("20001") == "20001"
+  expect capital().narrowest_for("20002") == "200"
+  expect capital().narrowest_for("20041") == "virginia"
+  expect capital().narrowest_for("N10 3AB") == "london"
+}
+
+test "a code that isn't listed, or has the wrong length, has no area" {
+  expect capital().narrowest_for(each("99999", "2000", "200011", "", "200é", "2000?")) is none
+}
+
+test "an area serves its own codes and those of the areas inside it" {
+  expect capital().serves(each("20001", "200", "mixed"), "20001")
+  expect not capital().serves(each("virginia", "london", "nowhere"), "20001")
+  expect not capital().serves("20001", "20002")
+  expect not capital().serves("200", "20041")
+  expect not capital().serves("mixed", "99999")
+}
+
+test "each area comes before its parent" {
+  expect capital().narrowest_first == ["20001", "200", "virginia", "mixed", "london"]
+}
+
+test "areas that don't form a hierarchy are refused" {
+  expect Hierarchy([area("a", none), area("a", none)]) fails :repeated_area("a")
+  expect Hierarchy([area("a", "b"), area("b", "c")]) fails :unknown_parent("b", "c")
+  expect Hierarchy([area("a", "a")]) fails :inside_itself("a")
+  expect Hierarchy([area("a", "b"), area("b", "c"), area("c", "b")]) fails :inside_itself("a")
+}
+
+test "codes that are malformed, or that two areas list, are refused" {
+  expect Hierarchy([area("a", none, ["2?1"])]) fails :malformed_code("a", "2?1")
+  expect Hierarchy([area("a", none, ["é?"])]) fails :malformed_code("a", "é?")
+  expect Hierarchy([area("a", none, ["2?"]), area("b", "a", ["2?"])]) fails :repeated_code(
+    "b",
+    "2?",
+  )
+}
