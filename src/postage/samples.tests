@@ -1,0 +1,30 @@
+// A small tariff that the tests share.
+import ./areas { Area }
+import ./tariff { Capacity, Level, Tariff, Terms }
+
+// A tray holds 6 letters or 200 grams, and needs 4 letters for a discount.
+//
+//   mixed ── 200 ── 20001, 20002
+//         └─ 222 ── 22201
+pub fn small_terms() -> Terms {
+  Terms {
+    tray: Capacity { letters: 6, weight: 200 },
+    page_weight: 5,
+    weight_steps: [30, 60, 100],
+    levels: [
+      Level { name: "5-digit", minimum: 4, prices: [0.4, 0.6, 0.8] },
+      Level { name: "3-digit", minimum: 4, prices: [0.455, 0.655, 0.855] },
+      Level { name: "mixed", minimum: 1, prices: [0.7, 0.9, 1.1] },
+    ],
+    areas: [
+      Area { name: "mixed", level: "mixed", codes: ["?????"] },
+      Area { name: "200", level: "3-digit", parent: "mixed", codes: ["200??"] },
+      Area { name: "222", level: "3-digit", parent: "mixed", codes: ["222??"] },
+      Area { name: "20001", level: "5-digit", parent: "200", codes: ["20001"] },
+      Area { name: "20002", level: "5-digit", parent: "200", codes: ["20002"] },
+      Area { name: "22201", level: "5-digit", parent: "222", codes: ["22201"] },
+    ],
+  }
+}
+
+pub fn small_tariff() -> Tariff { Tariff(small_terms()) }

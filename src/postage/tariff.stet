@@ -1,0 +1,112 @@
+// The postal service's terms: the areas, the minimum and prices of each sort level, and what a tray
+// can hold.
+import json { Json }
+import ./areas { Area, Hierarchy, Name }
+
+pub type Count = Int where it >= 1
+
+// Weights can be in grams or in ounces, as long as they all use the same unit.
+pub type Mass = Decimal(3)
+pub type Weight = Mass where it > 0
+
+pub type Money = Decimal(4)
+pub type Price = Money where it >= 0
+
+pub data Capacity { letters: Count, weight: Weight }
+
+pub data Level {
+  name: Name,
+  minimum: Count,       // The fewest letters that a tray needs to get this level's prices.
+  prices: List<Price>,  // One for each weight step.
+}
+
+// The terms as staff supply them. `Tariff.new` checks that they fit together.
+pub data Terms is Json {
+  tray: Capacity,
+  page_weight: Weight,
+  weight_steps: List<Weight>,  // The most that a letter may weigh at each price, lightest first.
+  levels: List<Level>,
+  areas: List<Area>,
+}
+
+pub type TariffProblem =
+  | bad_weight_steps
+  | repeated_level(level: Text)
+  | wrong_price_count(level: Text)
+  | unknown_level(area: Text, level: Text)
+  | no_fallback(area: Text)
+
+pub TariffProblem is Shown {
+  fn text(self) -> LogLine {
+    match self {
+      :bad_weight_steps => "there must be a weight step, and each must be heavier than the last"
+      :repeated_level(level) => "level {level} is listed twice"
+      :wrong_price_count(level) => "level {level} needs one price for each weight step"
+      :unknown_level(area, level) => "area {area} has the unknown level {level}"
+      :no_fallback(area) =>
+        "area {area} has no parent to merge into, so its level needs a minimum of 1"
+    }
+  }
+}
+
+pub type Tariff {
+  pub readonly capacity: Capacity,
+  pub readonly page_weight: Weight,
+  pub readonly weight_steps: List<Weight>,
+  pub readonly levels: List<Level>,
+  pub readonly hierarchy: Hierarchy,
+}
+
+pub fn Tariff.new(terms: Terms) -> Tariff {
+  steps = terms.weight_steps
+  if steps.is_empty() { fail TariffProblem.bad_weight_steps }
+  for at in 1..steps.size {
+    if steps[at - 1] >= steps[at] { fail TariffProblem.bad_weight_steps }
+  }
+
+  var minimums = Map<Text, Count>()
+  for level in terms.levels {
+    if minimums.has(level.name) { fail TariffProblem.repeated_level(level.name) }
+    if level.prices.size != steps.size { fail TariffProblem.wrong_price_count(level.name) }
+    minimums[level.name] = level.minimum
+  }
+
+  for area in terms.areas {
+    minimum = minimums.get(area.level) else fail TariffProblem.unknown_level(area.name, area.level)
+
+    // Otherwise a group could be too small for every tray that serves it.
+    if area.parent is none and minimum > 1 { fail TariffProblem.no_fallback(area.name) }
+  }
+
+  Tariff {
+    capacity: terms.tray,
+    page_weight: terms.page_weight,
+    weight_steps: steps,
+    levels: terms.levels,
+    hierarchy: Hierarchy(terms.areas),
+  }
+}
+
+// Returns the sort level of a tray with this label, or none if there's no such area.
+pub fn Tariff.level_of(self, area: Str) -> read Level? {
+  name = (try @hierarchy.get(area)).level
+  @levels.first_where(level => level.name == name)
+}
+
+// Returns the position of the lightest step that allows this weight, or none if it's above them
+// all.
+pub fn Tariff.step_of(self, weight: Weight) -> Int? {
+  claim (result is none) == every limit in @weight_steps { weight > limit }
+  claim if result is some(step) {
+    0 <= step < @weight_steps.size
+      and weight <= @weight_steps[step]
+      and every lighter in 0..step { weight > @weight_steps[lighter] }
+  }
+
+  @weight_steps.find_where(limit => weight <= limit)
+}
+
+// A letter can be mailed if it has a price, and an empty tray can hold it.
+pub fn Tariff.allows(self, weight: Weight) -> Bool {
+  @step_of(weight) is not none and weight <= @capacity.weight
+}

@@ -1,0 +1,46 @@
+import ./samples { small_tariff, small_terms }
+
+test "a label has its area's level" {
+  expect small_tariff().level_of("200")?.name == "3-digit"
+  expect small_tariff().level_of("201") is none
+}
+
+test "a letter that's exactly at a step's limit is in that step" {
+  expect small_tariff().step_of(30) == 0
+  expect small_tariff().step_of(30.001) == 1
+  expect small_tariff().step_of(100) == 2
+  expect small_tariff().step_of(100.001) is none
+}
+
+test "a letter needs a price, and has to fit in a tray" {
+  expect small_tariff().allows(100) and not small_tariff().allows(101)
+
+  flimsy = Tariff(Terms { ..small_terms(), tray: Capacity { letters: 6, weight: 50 } })
+  expect flimsy.allows(50) and not flimsy.allows(51)
+}
+
+test "weight steps have to rise" {
+  steps: List<Weight> = each([], [30, 30, 100], [60, 30, 100])
+  expect Tariff(Terms { ..small_terms(), weight_steps: steps }) fails TariffProblem.bad_weight_steps
+}
+
+test "each level is listed once, with a price for each step" {
+  var terms = small_terms()
+  terms.levels[1].name = "5-digit"
+  expect Tariff(terms) fails TariffProblem.repeated_level("5-digit")
+
+  terms.levels[0].prices = [0.4]
+  expect Tariff(terms) fails TariffProblem.wrong_price_count("5-digit")
+}
+
+test "an area needs a level" {
+  var terms = small_terms()
+  terms.areas[1].level = "regional"
+  expect Tariff(terms) fails TariffProblem.unknown_level("200", "regional")
+}
+
+test "the broadest area has to take even one letter" {
+  var terms = small_terms()
+  terms.levels[2].minimum = 2
+  expect Tariff(terms) fails TariffProblem.no_fallback("mixed")
+}
