@@ -1,6 +1,7 @@
-// A small tariff that the tests share.
-import ./areas { Area }
-import ./tariff { Capacity, Level, Tariff, Terms }
+// A small tariff, and a short way to write trays, which the tests share.
+import ./areas { Area, Name }
+import ./mailing { Letter, Tray }
+import ./tariff { Capacity, Level, Tariff, Terms, Weight }
 
 // A tray holds 6 letters or 200 grams, and needs 4 letters for a discount.
 //
@@ -28,3 +29,9 @@ pub fn small_terms() -> Terms {
 }
 
 pub fn small_tariff() -> Tariff { Tariff(small_terms()) }
+
+// Tray A's letters are A1, A2 and so on.
+pub fn tray(id: Name, area: Name, count: Size, postal_code: Name, weight: Weight = 20) -> Tray {
+  letters = List.filled_by(count, at => Letter { id: "{id}{at + 1}", postal_code, weight })
+  Tray { id, area, letters }
+}
