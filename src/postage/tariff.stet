@@ -29,6 +29,9 @@ pub data Terms is Json {
   areas: List<Area>,
 }
 
+// What a letter pays in a tray of this level, if it weighs no more than `up_to`.
+pub data Rate { level: Name, up_to: Weight, price: Price }
+
 pub type TariffProblem =
   | bad_weight_steps
   | repeated_level(level: Text)
@@ -109,4 +112,11 @@ pub fn Tariff.step_of(self, weight: Weight) -> Int? {
 // A letter can be mailed if it has a price, and an empty tray can hold it.
 pub fn Tariff.allows(self, weight: Weight) -> Bool {
   @step_of(weight) is not none and weight <= @capacity.weight
+}
+
+// Returns what a letter of this weight pays in a tray with this label.
+pub fn Tariff.rate_of(self, area: Str, weight: Weight) -> Rate? {
+  level = try @level_of(area)
+  step = try @step_of(weight)
+  Rate { level: level.name, up_to: @weight_steps[step], price: level.prices[step] }
 }

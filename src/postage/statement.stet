@@ -1,0 +1,104 @@
+// The postage statement for a list of trays, and what's owed when one statement replaces another.
+import ./mailing { Letter, Tray }
+import ./tariff { Money, Rate, Tariff }
+
+// Money that can change hands, unlike a price, which may have a fraction of a cent.
+pub type Payment = Decimal(2)
+
+pub data Line { rate: Rate, letters: Int, amount: Money }
+
+pub data Statement {
+  lines: List<Line>,  // One for each rate that's used, in the tariff's order.
+  total: Money,
+  postage: Payment,  // The total, rounded to the cent.
+}
+
+pub type Settlement = balance_due(Payment) | refund(Payment) | nothing_due
+
+pub data PostageTooLarge {}
+
+pub PostageTooLarge is Shown {
+  fn text(self) -> LogLine { "the postage is too large to add up" }
+}
+
+pub spec fn price_paid(tariff: Tariff, tray: Tray, letter: Letter) -> Int {
+  if tariff.rate_of(tray.area, letter.weight) is some(rate) { rate.price.units } else { 0 }
+}
+
+pub spec fn tray_postage(tariff: Tariff, tray: Tray) -> Int {
+  tray.letters.sum(letter => price_paid(tariff, tray, letter))
+}
+
+pub spec fn adds_up(lines: [Line], total: Money) -> Bool {
+  lines.sum(line => line.amount.units) == total.units
+    and every line in lines { line.amount.units == line.letters * line.rate.price.units }
+}
+
+// Each letter is charged once at its tray's rate, and the total is rounded once, with halves up.
+pub spec fn is_statement_of(statement: Statement, tariff: Tariff, trays: [Tray]) -> Bool {
+  statement.total.units == trays.sum(tray => tray_postage(tariff, tray))
+    and statement.lines.sum(line => line.letters) == trays.sum(tray => tray.letters.size)
+    and adds_up(statement.lines, statement.total)
+    and -50 < statement.postage.units * 100 - statement.total.units <= 50
+}
+
+pub spec fn settles(settlement: Settlement, paid: Payment, owed: Payment) -> Bool {
+  match settlement {
+    :balance_due(amount) => amount > 0 and paid.units + amount.units == owed.units
+    :refund(amount) => amount > 0 and paid.units - amount.units == owed.units
+    :nothing_due => paid == owed
+  }
+}
+
+// The trays must have passed `mailing.check_trays`.
+internal fn statement_of(tariff: Tariff, trays: [Tray]) -> Statement {
+  claim if succeeds { is_statement_of(result, tariff, trays) }
+
+  var lines = List<Line>(), total: Money = 0
+  for done, tray in trays {
+    invariant total >= 0 and adds_up(lines, total)
+    invariant total.units == trays[..done].sum(each_tray => tray_postage(tariff, each_tray))
+    invariant lines.sum(line => line.letters) == trays[..done].sum(other => other.letters.size)
+
+    charge_tray(tariff, tray, edit lines, edit total)
+  }
+
+  lines.sort_by(
+    line => (
+      tariff.levels.find_where(level => level.name == line.rate.level) else panic("a known level"),
+      line.rate.up_to,
+    )
+  )
+  postage = Payment.from_decimal(total, :half_up) else panic("rounding leaves fewer digits")
+  Statement { lines, total, postage }
+}
+
+fn charge_tray(tariff: Tariff, tray: Tray, edit lines: List<Line>, edit total: Money) {
+  proved require total >= 0 and adds_up(lines, total)
+  claim if succeeds {
+    total >= 0
+      and adds_up(lines, total)
+      and total.units == (old total).units + tray_postage(tariff, tray)
+      and lines.sum(line => line.letters)
+        == (old lines).sum(line => line.letters) + tray.letters.size
+  }
+
+  for letter in tray.letters {
+    rate = tariff.rate_of(tray.area, letter.weight) else panic("a checked letter has a rate")
+    total = total.checked_add(rate.price) else fail PostageTooLarge {}
+    if lines.find_where(line => line.rate == rate) is some(at) {
+      lines[at].letters += 1
+      lines[at].amount += rate.price
+    } else {
+      lines.push(Line { rate, letters: 1, amount: rate.price })
+    }
+  }
+}
+
+internal fn settle(paid: Payment, owed: Payment) -> Settlement {
+  claim settles(result, paid, owed)
+
+  if owed > paid { return :balance_due(owed - paid) }
+  if owed < paid { return :refund(paid - owed) }
+  :nothing_due
+}
