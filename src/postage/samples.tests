@@ -1,7 +1,8 @@
-// A small tariff, and a short way to write trays, which the tests share.
+// A small tariff, and short ways to write trays and changes, which the tests share.
 import ./areas { Area, Name }
+import ./changes { Change }
 import ./mailing { Letter, Tray }
-import ./tariff { Capacity, Level, Tariff, Terms, Weight }
+import ./tariff { Capacity, Count, Level, Tariff, Terms, Weight }
 
 // A tray holds 6 letters or 200 grams, and needs 4 letters for a discount.
 //
@@ -34,4 +35,14 @@ pub fn small_tariff() -> Tariff { Tariff(small_terms()) }
 pub fn tray(id: Name, area: Name, count: Size, postal_code: Name, weight: Weight = 20) -> Tray {
   letters = List.filled_by(count, at => Letter { id: "{id}{at + 1}", postal_code, weight })
   Tray { id, area, letters }
+}
+
+pub fn withdraw(letter: Name) -> Change { Change { letter, action: :withdraw } }
+
+pub fn readdress(letter: Name, postal_code: Name) -> Change {
+  Change { letter, action: :readdress(postal_code) }
+}
+
+pub fn add_pages(letter: Name, pages: Count) -> Change {
+  Change { letter, action: :add_pages(pages) }
 }

@@ -1,0 +1,161 @@
+// Withdraws, readdresses and adds pages to letters, leaving each in the tray where it was.
+import ./areas { Name }
+import ./mailing { Letter, Tray }
+import ./tariff { Count, Mass, Tariff }
+
+pub type Action = withdraw | readdress(postal_code: Name) | add_pages(Count)
+pub data Change { letter: Name, action: Action }
+
+// What all of one letter's changes come to.
+internal data NetChange { is_withdrawn: Bool = false, postal_code: Name? = none, pages: Int = 0 }
+
+pub type ChangeProblem =
+  | unknown_letter(letter: Text)
+  | changed_after_withdrawal(letter: Text)
+  | unknown_postal_code(letter: Text, postal_code: Text)
+  | too_heavy(letter: Text)
+
+pub ChangeProblem is Shown {
+  fn text(self) -> LogLine {
+    match self {
+      :unknown_letter(letter) => "letter {letter} isn't in any tray"
+      :changed_after_withdrawal(letter) => "letter {letter} is changed after it's withdrawn"
+      :unknown_postal_code(letter, postal_code) =>
+        "letter {letter} is readdressed to {postal_code}, which no area serves"
+      :too_heavy(letter) => "letter {letter} is too heavy to mail with its extra pages"
+    }
+  }
+}
+
+pub spec fn is_withdrawn(changes: [Change], id: Str) -> Bool {
+  any change in changes { change.letter == id and change.action is :withdraw }
+}
+
+pub spec fn pages_added(changes: [Change], id: Str) -> Int {
+  changes.sum(change => if change.letter == id and change.action is :add_pages(n) { n } else { 0 })
+}
+
+pub spec fn last_address(changes: [Change], id: Str) -> Name? {
+  last = changes.last() else return none
+  if last.letter == id and last.action is :readdress(postal_code) { return postal_code }
+  last_address(changes[..changes.size - 1], id)
+}
+
+// `after` is the same letter, with the last address and all the pages that it was given.
+pub spec fn is_updated(tariff: Tariff, changes: [Change], before: Letter, after: Letter) -> Bool {
+  after.id == before.id
+    and after.postal_code == (last_address(changes, before.id) else before.postal_code)
+    and after.weight.units
+      == before.weight.units + pages_added(changes, before.id) * tariff.page_weight.units
+}
+
+// `after` has just the letters that weren't withdrawn, in the same order, each of them updated.
+pub spec fn are_edited(
+  tariff: Tariff,
+  changes: [Change],
+  before: [Letter],
+  after: [Letter],
+) -> Bool {
+  kept = before.filter(letter => not is_withdrawn(changes, letter.id))
+  after.size == kept.size
+    and every at, letter in kept { is_updated(tariff, changes, letter, after[at]) }
+}
+
+pub spec fn is_edited(tariff: Tariff, changes: [Change], before: Tray, after: Tray) -> Bool {
+  after.id == before.id
+    and after.area == before.area
+    and are_edited(tariff, changes, before.letters, after.letters)
+}
+
+spec fn sums_up(net: Map<Text, NetChange>, changes: [Change]) -> Bool {
+  every id: Text {
+    change = net.get(id) else NetChange {}
+    change.is_withdrawn == is_withdrawn(changes, id)
+      and change.postal_code == last_address(changes, id)
+      and change.pages == pages_added(changes, id)
+  }
+}
+
+// Returns the net change to each letter that the changes name.
+internal fn net_changes(changes: [Change]) -> Map<Text, NetChange> {
+  claim if succeeds { sums_up(result, changes) }
+
+  var by_letter = Map<Text, NetChange>()
+  for done, change in changes {
+    invariant sums_up(by_letter, changes[..done])
+
+    edit net = by_letter.get_or_insert(change.letter, NetChange {})
+
+    // Somebody wants the letter stopped and somebody wants it sent, so neither is a safe guess.
+    if net.is_withdrawn and change.action is not :withdraw {
+      fail ChangeProblem.changed_after_withdrawal(change.letter)
+    }
+
+    match change.action {
+      :withdraw => net.is_withdrawn = true
+      :readdress(postal_code) => net.postal_code = postal_code
+      :add_pages(pages) =>
+        net.pages = net.pages.checked_add(pages) else fail ChangeProblem.too_heavy(change.letter)
+    }
+  }
+
+  by_letter
+}
+
+// The trays that are returned may be too small or too heavy, or hold letters that they don't serve.
+internal fn apply_changes(tariff: Tariff, trays: [Tray], changes: [Change]) -> List<Tray> {
+  claim if succeeds {
+    result.size == trays.size
+      and every at, tray in trays { is_edited(tariff, changes, tray, result[at]) }
+  }
+
+  net = net_changes(changes)
+  var found = Set<Text>()
+  for tray in trays {
+    for letter in tray.letters {
+      if net.has(letter.id) { found.add(letter.id) }
+    }
+  }
+
+  if changes.first_where(change => not found.has(change.letter)) is some(change) {
+    fail ChangeProblem.unknown_letter(change.letter)
+  }
+
+  listed: ProofOnly<[Change]> = proof_only(changes)
+  trays.map(tray => edited_tray(tariff, tray, net, listed))
+}
+
+fn edited_tray(
+  tariff: Tariff,
+  tray: Tray,
+  net: Map<Text, NetChange>,
+  changes: ProofOnly<[Change]>,
+) -> Tray {
+  proved require sums_up(net, changes)
+  claim if succeeds { is_edited(tariff, changes, tray, result) }
+
+  var letters = List<Letter>()
+  for done, letter in tray.letters {
+    invariant are_edited(tariff, changes, tray.letters[..done], letters)
+
+    match net.get(letter.id) {
+      none => letters.push(letter)
+      some(change) => if not change.is_withdrawn { letters.push(updated(tariff, letter, change)) }
+    }
+  }
+
+  Tray { id: tray.id, area: tray.area, letters }
+}
+
+fn updated(tariff: Tariff, letter: Letter, change: NetChange) -> Letter {
+  postal_code = change.postal_code else letter.postal_code
+  if tariff.hierarchy.narrowest_for(postal_code) is none {
+    fail ChangeProblem.unknown_postal_code(letter.id, postal_code)
+  }
+
+  units = Int.of(i128(change.pages) * tariff.page_weight.units + letter.weight.units)
+    else fail ChangeProblem.too_heavy(letter.id)
+  weight = Mass.units(units)
+  if not tariff.allows(weight) { fail ChangeProblem.too_heavy(letter.id) }
+  Letter { id: letter.id, postal_code, weight }
+}
