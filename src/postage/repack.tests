@@ -1,0 +1,77 @@
+import ./changes { Change, apply_changes }
+import ./samples { add_pages, readdress, small_tariff, tray, withdraw }
+
+// Describes each tray that results by its id, its label and its letters.
+fn repacked(trays: [Tray], changes: [Change]) -> List<Text> {
+  tariff = small_tariff()
+  repack(tariff, apply_changes(tariff, trays, changes)).map(result => {
+    "{result.id} {result.area}: {result.letters.map(letter => letter.id).join(" ")}"
+  })
+}
+
+test "a tray that still meets its minimum stays as it is, and an empty one is dropped" {
+  trays = [tray("A", "20001", 5, "20001"), tray("B", "mixed", 1, "20001")]
+  expect repacked(trays, [withdraw("A2"), withdraw("B1")]) == ["A 20001: A1 A3 A4 A5"]
+}
+
+test "an undersized tray is merged into a broader one that has room" {
+  trays = [tray("A", "20001", 4, "20001"), tray("B", "200", 4, "20003")]
+  expect repacked(trays, [withdraw("A1"), withdraw("A2")]) == ["B 200: A3 A4 B1 B2 B3 B4"]
+}
+
+test "two undersized trays make one for the area that they share" {
+  trays = [tray("A", "20001", 4, "20001"), tray("B", "20002", 4, "20002")]
+  expect repacked(trays, [withdraw("A1"), withdraw("B1")]) == ["A 200: A2 A3 A4 B2 B3 B4"]
+}
+
+test "a tray with nothing to join is relabeled at the broadest level" {
+  trays = [tray("A", "20001", 4, "20001"), tray("B", "22201", 4, "22201")]
+  expect repacked(trays, [withdraw("A1")]) == ["A mixed: A2 A3 A4", "B 22201: B1 B2 B3 B4"]
+}
+
+test "a group that can't make a tray fills what room there is before it moves up" {
+  trays = [tray("A", "20001", 4, "20001"), tray("B", "200", 4, "20003", weight: 45)]
+  expect repacked(trays, [withdraw("A1"), withdraw("A2")])
+    == ["A mixed: A3", "B 200: A4 B1 B2 B3 B4"]
+}
+
+test "a readdressed letter stays if its tray serves it, and otherwise goes to the narrowest" {
+  trays = [tray("A", "200", 5, "20003"), tray("B", "22201", 4, "22201")]
+  expect repacked(trays, [readdress("A1", "20001"), readdress("A2", "22201")])
+    == ["A 200: A1 A3 A4 A5", "B 22201: A2 B1 B2 B3 B4"]
+}
+
+test "a readdressed letter makes up for a withdrawn one" {
+  trays = [tray("A", "20001", 4, "20001"), tray("B", "22201", 5, "22201")]
+  expect repacked(trays, [withdraw("A1"), readdress("B1", "20001")])
+    == ["A 20001: A2 A3 A4 B1", "B 22201: B2 B3 B4 B5"]
+}
+
+test "enough readdressed letters start a tray, with an id that isn't in use" {
+  trays = [tray("A", "20001", 4, "20001"), tray("new-1", "mixed", 1, "99999")]
+  changes = ["A1", "A2", "A3", "A4"].map(id => readdress(id, "22201"))
+  expect repacked(trays, changes) == ["new-1 mixed: new-11", "new-2 22201: A1 A2 A3 A4"]
+}
+
+test "an extra page that overfills a tray sends out its heaviest letter" {
+  expect repacked([tray("A", "20001", 5, "20001", weight: 40)], [add_pages("A3", 1)])
+    == ["A 20001: A1 A2 A4 A5", "new-1 mixed: A3"]
+}
+
+test "a tray that can't hold its minimum after an extra page loses its discount" {
+  expect repacked([tray("A", "20001", 4, "20001", weight: 50)], [add_pages("A3", 1)])
+    == ["A mixed: A1 A2 A4", "new-1 mixed: A3"]
+}
+
+test "a top-up passes over a letter that would leave no room for the rest" {
+  trays = [
+    tray("A", "20001", 4, "20001", weight: 50),
+    tray("B", "222", 4, "22202"),
+    tray("C", "22201", 4, "22201"),
+  ]
+
+  // B1 weighs 90, B2 60 and B3 20, and there's room in A for 100.
+  changes = [withdraw("A1"), withdraw("A2"), add_pages("B1", 14), add_pages("B2", 8)]
+    + ["B1", "B2", "B3"].map(id => readdress(id, "20001"))
+  expect repacked(trays, changes)[0] == "A 20001: A3 A4 B2 B3"
+}

@@ -1,0 +1,91 @@
+// Decides which letters can travel in trays labeled with one area.
+import ./load { Load }
+import ./tariff { Count, Mass }
+
+internal data Station {
+  minimum: Count,
+  standing: List<Load> = [],  // Trays that have this label and meet its minimum.
+  waiting: List<Load> = [],   // Undersized groups and single letters, which need a place.
+}
+
+// Places the waiting groups, largest first, and returns what has to go to a broader area.
+internal fn Station.place_waiting(edit self) -> List<Load> {
+  var groups = replace(edit @waiting, [])
+  groups.sort_by(group => (-group.size(), group.weight()))
+  var queue = Deque<Load>(), unplaced = List<Load>()
+  for group in take groups { queue.push_back(group) }
+
+  // If the lightest single letter can't start a tray, the rest can't, so they needn't all try.
+  var may_start_trays = true
+  while queue.pop_front() is some(next) {
+    var group = next
+    if group.is_empty() or @merge_whole(edit group) { continue }
+    if may_start_trays and @top_up(edit group, edit queue) {
+      @standing.push(group)
+    } else {
+      if group.size() == 1 { may_start_trays = false }
+      unplaced.push(group)
+    }
+  }
+
+  // A group is split up only as a last resort, since that's the most work for staff.
+  for edit group in unplaced {
+    for edit tray in @standing { tray.fill_from(edit group) }
+  }
+
+  unplaced.retain(group => not group.is_empty())
+  unplaced
+}
+
+// Empties the group into one standing tray, or returns false if none has room for all of it.
+fn Station.merge_whole(edit self, edit group: Load) -> Bool {
+  at = @standing.find_last_where(tray => tray.has_room(group.size(), group.weight()))
+    else return false
+  @standing[at].fill_from(edit group)
+  true
+}
+
+// Brings the group up to the minimum. If that can't be done, it moves nothing and returns false.
+fn Station.top_up(edit self, edit group: Load, edit queue: Deque<Load>) -> Bool {
+  plan = @plan_top_up(group, queue) else return false
+  for donor, count in plan.gifts {
+    for _ in 0..count { group.add(queue[donor].take_lightest()) }
+  }
+
+  while queue.last() is some(last) and last.is_empty() { _ = queue.pop_back() }
+  true
+}
+
+// How many of its lightest letters each donor will give, and what the group needs after that.
+type TopUp { gifts: Map<Int, Int> = Map(), missing: Int, room: Mass }
+
+// Asks the smallest groups first, since their letters are the least likely to make a tray.
+fn Station.plan_top_up(self, group: Load, queue: Deque<Load>) -> TopUp? {
+  var plan = TopUp { missing: max(@minimum - group.size(), 0), room: group.room }
+  if not group.has_room(plan.missing, 0) { return none }
+
+  // Each light letter leaves more room for the rest, so one that was too heavy is offered again.
+  while plan.missing > 0 {
+    was_missing = plan.missing
+    for at in reverse 0..queue.size {
+      if plan.missing == 0 { break }
+      plan.accept(at, queue[at], queue[at].size())
+    }
+
+    if plan.missing == was_missing { return none }
+  }
+
+  plan
+}
+
+// Accepts up to `limit` letters in all from this donor. None may use more than an even share of the
+// room that's left, or the tray could be full before it reaches its minimum.
+fn TopUp.accept(edit self, donor: Int, load: Load, limit: Int) {
+  for rank in (@gifts.get(donor) else 0)..limit {
+    weight = load.nth_lightest(rank).weight
+    if @missing == 0 or weight > @room.div(@missing, :down) { return }
+    @gifts.increment(donor)
+    @missing -= 1
+    @room -= weight
+  }
+}
