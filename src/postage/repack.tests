@@ -75,3 +75,28 @@ test "a top-up passes over a letter that would leave no room for the rest" {
     + ["B1", "B2", "B3"].map(id => readdress(id, "20001"))
   expect repacked(trays, changes)[0] == "A 20001: A3 A4 B2 B3"
 }
+
+test "a tray keeps its discount by borrowing a spare letter from one with the same label" {
+  trays = [tray("A", "20001", 4, "20001"), tray("B", "20001", 5, "20001")]
+  expect repacked(trays, [withdraw("A1")]) == ["A 20001: A2 A3 A4 B5", "B 20001: B1 B2 B3 B4"]
+}
+
+test "a tray that's at its minimum lends nothing" {
+  trays = [tray("A", "20001", 4, "20001"), tray("B", "20001", 4, "20001")]
+  expect repacked(trays, [withdraw("A1")]) == ["A mixed: A2", "B 20001: A3 A4 B1 B2 B3 B4"]
+}
+
+test "a group that has moved up can borrow from the broader area's trays" {
+  trays = [tray("A", "20001", 4, "20001"), tray("B", "200", 6, "20003")]
+  expect repacked(trays, [withdraw("A1")]) == ["A 200: A2 A3 A4 B6", "B 200: B1 B2 B3 B4 B5"]
+}
+
+test "a group borrows no more letters than it has" {
+  trays = [
+    tray("A", "20001", 4, "20001"),
+    tray("B", "20001", 6, "20001"),
+    tray("C", "20001", 6, "20001"),
+  ]
+  expect repacked(trays, [withdraw("A1"), withdraw("A2")])[0] == "A 20001: A3 A4 B5 B6"
+  expect repacked(trays, [withdraw("A1"), withdraw("A2"), withdraw("A3")])[0] == "A mixed: A4"
+}

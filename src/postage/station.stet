@@ -49,19 +49,29 @@ fn Station.merge_whole(edit self, edit group: Load) -> Bool {
 fn Station.top_up(edit self, edit group: Load, edit queue: Deque<Load>) -> Bool {
   plan = @plan_top_up(group, queue) else return false
   for donor, count in plan.gifts {
-    for _ in 0..count { group.add(queue[donor].take_lightest()) }
+    edit load = match donor {
+      :queued(at) => queue[at]
+      :standing(at) => @standing[at]
+    }
+
+    for _ in 0..count { group.add(load.take_lightest()) }
   }
 
   while queue.last() is some(last) and last.is_empty() { _ = queue.pop_back() }
   true
 }
 
-// How many of its lightest letters each donor will give, and what the group needs after that.
-type TopUp { gifts: Map<Int, Int> = Map(), missing: Int, room: Mass }
+type Donor = queued(Int) | standing(Int)
 
-// Asks the smallest groups first, since their letters are the least likely to make a tray.
+// How many of its lightest letters each donor will give, and what the group needs after that.
+type TopUp { gifts: Map<Donor, Int> = Map(), missing: Int, room: Mass }
+
+// Asks the smallest groups first, since their letters are the least likely to make a tray, and then
+// the standing trays, for letters above their minimum. Those may give only half of the minimum in
+// all, so that staff never move more letters than the move saves a discount for.
 fn Station.plan_top_up(self, group: Load, queue: Deque<Load>) -> TopUp? {
   var plan = TopUp { missing: max(@minimum - group.size(), 0), room: group.room }
+  var may_borrow = @minimum / 2
   if not group.has_room(plan.missing, 0) { return none }
 
   // Each light letter leaves more room for the rest, so one that was too heavy is offered again.
@@ -69,7 +79,13 @@ fn Station.plan_top_up(self, group: Load, queue: Deque<Load>) -> TopUp? {
     was_missing = plan.missing
     for at in reverse 0..queue.size {
       if plan.missing == 0 { break }
-      plan.accept(at, queue[at], queue[at].size())
+      _ = plan.accept(:queued(at), queue[at], keeps: 0, at_most: plan.missing)
+    }
+
+    for at, tray in @standing {
+      at_most = min(plan.missing, may_borrow)
+      if at_most == 0 { break }
+      may_borrow -= plan.accept(:standing(at), tray, keeps: @minimum, at_most: at_most)
     }
 
     if plan.missing == was_missing { return none }
@@ -78,14 +94,19 @@ fn Station.plan_top_up(self, group: Load, queue: Deque<Load>) -> TopUp? {
   plan
 }
 
-// Accepts up to `limit` letters in all from this donor. None may use more than an even share of the
-// room that's left, or the tray could be full before it reaches its minimum.
-fn TopUp.accept(edit self, donor: Int, load: Load, limit: Int) {
-  for rank in (@gifts.get(donor) else 0)..limit {
-    weight = load.nth_lightest(rank).weight
-    if @missing == 0 or weight > @room.div(@missing, :down) { return }
+// Accepts more letters from a donor, and returns how many. None may use more than an even share of
+// the room that's left, or the tray could be full before it reaches its minimum.
+fn TopUp.accept(edit self, donor: Donor, load: Load, keeps: Int, at_most: Int) -> Int {
+  given = @gifts.get(donor) else 0
+  var accepted = 0
+  while accepted < min(at_most, load.size() - keeps - given) {
+    weight = load.nth_lightest(given + accepted).weight
+    if weight > @room.div(@missing, :down) { break }
     @gifts.increment(donor)
     @missing -= 1
     @room -= weight
+    accepted += 1
   }
+
+  accepted
 }
