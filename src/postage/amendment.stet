@@ -1,0 +1,81 @@
+// The library's entry point. `amend` takes a paid mailing and its changes, and returns the repacked
+// trays, the amended statement and the balance or refund.
+import ./changes { Change, apply_changes }
+import ./mailing { Tray, check_trays, is_mailable, letters_in }
+import ./repack { repack }
+import ./statement { Settlement, Statement, is_statement_of, settle, settles, statement_of }
+import ./tariff { Tariff }
+
+pub data Amendment {
+  trays: List<Tray>,  // The repacked mailing, which can be amended again.
+  paid: Statement,
+  amended: Statement,
+  settlement: Settlement,
+}
+
+// Each tray that the changes left as it was is still in use, under the same label.
+spec fn keeps_labels(original: [Tray], edited: [Tray], repacked: [Tray]) -> Bool {
+  every at, before in original {
+    if edited.get(at) == before {
+      any after in repacked { after.id == before.id and after.area == before.area }
+    }
+  }
+}
+
+spec fn is_repacking(tariff: Tariff, original: [Tray], edited: [Tray], repacked: [Tray]) -> Bool {
+  is_mailable(tariff, repacked)
+    and is_permutation(
+      repacked.flat_map(tray => tray.letters),
+      edited.flat_map(tray => tray.letters),
+    )
+    and keeps_labels(original, edited, repacked)
+}
+
+// Fails if the trays already break a postal rule, or if any of the changes can't be made.
+pub fn amend(tariff: Tariff, trays: [Tray], changes: [Change]) -> Amendment {
+  claim if succeeds {
+    apply_changes(tariff, trays, changes) returns edited
+      and is_repacking(tariff, trays, edited, result.trays)
+  }
+
+  claim if succeeds {
+    is_statement_of(result.paid, tariff, trays)
+      and is_statement_of(result.amended, tariff, result.trays)
+      and settles(result.settlement, result.paid.postage, result.amended.postage)
+  }
+
+  check_trays(tariff, trays)
+  edited = apply_changes(tariff, trays, changes)
+  repacked = repack(tariff, edited)
+  if not passes_audit(tariff, trays, edited, repacked) { panic("the repacking breaks a rule") }
+
+  paid = statement_of(tariff, trays)
+  amended = statement_of(tariff, repacked)
+  Amendment { trays: repacked, paid, amended, settlement: settle(paid.postage, amended.postage) }
+}
+
+// The repacking is a heuristic, so every answer is checked before anyone acts on it.
+fn passes_audit(tariff: Tariff, original: [Tray], edited: [Tray], repacked: [Tray]) -> Bool {
+  claim if result { is_repacking(tariff, original, edited, repacked) }
+
+  check_trays(tariff, repacked) catch _ { return false }
+  has_same_letters(edited, repacked) and has_kept_labels(original, edited, repacked)
+}
+
+fn has_same_letters(edited: [Tray], repacked: [Tray]) -> Bool {
+  var expected = letters_in(edited), found = letters_in(repacked)
+  expected.sort_by(letter => letter.id[..])
+  found.sort_by(letter => letter.id[..])
+  found == expected
+}
+
+fn has_kept_labels(original: [Tray], edited: [Tray], repacked: [Tray]) -> Bool {
+  claim if result { keeps_labels(original, edited, repacked) }
+
+  labels = Set.of(repacked.map(tray => (tray.id, tray.area)))
+  for at, tray in original {
+    if edited.get(at) == tray and not labels.has((tray.id, tray.area)) { return false }
+  }
+
+  true
+}

@@ -1,0 +1,53 @@
+import ./mailing { MailingProblem }
+import ./samples { add_pages, small_tariff, tray, withdraw }
+
+fn settlement(trays: [Tray], changes: [Change]) -> Settlement {
+  amend(small_tariff(), trays, changes).settlement
+}
+
+test "with no changes, the trays stay as they are and nothing is due" {
+  trays = [tray("A", "20001", 4, "20001"), tray("B", "mixed", 2, "20001")]
+  amendment = amend(small_tariff(), trays, [])
+  expect amendment.trays == trays and amendment.amended == amendment.paid
+  expect amendment.settlement == :nothing_due
+}
+
+test "a withdrawn letter is refunded" {
+  expect settlement([tray("A", "20001", 5, "20001")], [withdraw("A1")]) == :refund(0.4)
+  expect settlement([tray("A", "mixed", 1, "20001")], [withdraw("A1")]) == :refund(0.7)
+}
+
+test "a withdrawal that loses a discount can cost more than it saves" {
+  expect settlement([tray("A", "20001", 4, "20001")], [withdraw("A1")]) == :balance_due(0.5)
+}
+
+test "extra pages cost more only if they cross a weight step" {
+  expect settlement([tray("A", "20001", 4, "20001")], [add_pages("A1", 2)]) == :nothing_due
+  expect settlement([tray("A", "20001", 4, "20001")], [add_pages("A1", 3)]) == :balance_due(0.2)
+}
+
+test "a tray list that already claims an unearned discount is refused" {
+  expect settlement([tray("A", "20001", 3, "20001")], []) fails MailingProblem.below_minimum(
+    "A",
+    3,
+    4,
+  )
+}
+
+test "the audit rejects each kind of wrong repacking" {
+  a = tray("A", "20001", 5, "20001")
+  b = tray("B", "mixed", 1, "22201")
+  without_a1 = Tray { ..a, letters: a.letters[1..] }
+  expect passes_audit(small_tariff(), [a, b], [a, b], [a, b])
+
+  wrong: List<Tray> = each(
+    [without_a1, b],                                         // A letter is lost.
+    [a, Tray { ..b, letters: b.letters + a.letters[..1] }],  // A letter is in two trays.
+    [tray("A", "20001", 5, "20001", weight: 21), b],         // The letters are altered.
+    [Tray { ..a, area: "200" }, b],                          // An untouched tray is relabeled.
+    [Tray { ..a, id: "C" }, b],                              // An untouched tray is replaced.
+    // A tray is below its minimum.
+    [Tray { ..a, letters: a.letters[..3] }, Tray { ..b, letters: b.letters + a.letters[3..] }],
+  )
+  expect not passes_audit(small_tariff(), [a, b], [a, b], wrong)
+}
