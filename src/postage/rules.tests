@@ -1,0 +1,113 @@
+// Tries the spec's rules on random mailings, with none of the library's own lookups or checks.
+import ./amendment { amend }
+import ./generated { Case, label_serves, level_at, random_case }
+import ./mailing { Letter, Tray }
+import ./tariff { Money, Tariff, Terms }
+
+fn amended_trays(case: Case) -> List<Tray> {
+  amend(Tariff(case.terms), case.trays, case.changes).trays
+}
+
+// Makes the changes one at a time, and returns none if the letter is withdrawn.
+fn changed(case: Case, original: Letter) -> Letter? {
+  var letter = copy original
+  for change in case.changes.filter(change => change.letter == original.id) {
+    match change.action {
+      :withdraw => return none
+      :readdress(code) => letter.postal_code = code
+      :add_pages(pages) => letter.weight += case.terms.page_weight * pages
+    }
+  }
+
+  letter
+}
+
+fn holder(trays: [Tray], letter: Letter) -> Tray {
+  trays.first_where(tray => tray.letters.has(letter)) else panic("a letter is lost")
+}
+
+fn can_hold(terms: Terms, letters: [Letter]) -> Bool {
+  letters.size <= terms.tray.letters
+    and letters.sum(letter => letter.weight.units) <= terms.tray.weight.units
+}
+
+fn cents_for(terms: Terms, trays: [Tray]) -> Int {
+  var total: Money = 0
+  for tray in trays {
+    for letter in tray.letters {
+      step = terms.weight_steps.count(limit => limit < letter.weight)
+      total += terms.levels[level_at(tray.area)].prices[step]
+    }
+  }
+
+  (total.units + 50) / 100
+}
+
+test "every remaining letter is in exactly one tray, which serves it" (seed: u64) {
+  case = random_case(seed)
+  trays = amended_trays(case)
+  remaining = case.trays.flat_map(tray => tray.letters).filter_map(letter => changed(case, letter))
+  expect trays.sum(tray => tray.letters.size) == remaining.size
+  for letter in remaining {
+    expect label_serves(holder(trays, letter).area, letter.postal_code)
+  }
+}
+
+test "every tray meets its minimum and is within its capacity" (seed: u64) {
+  case = random_case(seed)
+  for tray in amended_trays(case) {
+    expect tray.letters.size >= case.terms.levels[level_at(tray.area)].minimum
+    expect can_hold(case.terms, tray.letters)
+  }
+}
+
+test "a tray with no changed letter keeps its label, and its letters their rates" (seed: u64) {
+  case = random_case(seed)
+  trays = amended_trays(case)
+  for before in case.trays {
+    if before.letters.any(letter => changed(case, letter) != letter) { continue }
+    expect trays.any(after => after.id == before.id and after.area == before.area)
+    for letter in before.letters { expect holder(trays, letter).area == before.area }
+  }
+}
+
+test "no letter moves up past a tray that has room for it" (seed: u64) {
+  case = random_case(seed)
+  trays = amended_trays(case)
+  for before in case.trays {
+    for letter in before.letters.filter_map(letter => changed(case, letter)) {
+      first_level = if label_serves(before.area, letter.postal_code) {
+        level_at(before.area)
+      } else {
+        0
+      }
+
+      last_level = level_at(holder(trays, letter).area)
+      expect not trays.any(
+        tray => first_level <= level_at(tray.area) < last_level
+          and label_serves(tray.area, letter.postal_code)
+          and can_hold(case.terms, tray.letters + [letter])
+      )
+    }
+  }
+}
+
+test "the balance or refund is the change in postage" (seed: u64) {
+  case = random_case(seed)
+  amendment = amend(Tariff(case.terms), case.trays, case.changes)
+  owed = match amendment.settlement {
+    :balance_due(amount) => amount.units
+    :refund(amount) => -amount.units
+    :nothing_due => 0
+  }
+
+  expect amendment.paid.postage.units == cents_for(case.terms, case.trays)
+  expect amendment.amended.postage.units == cents_for(case.terms, amendment.trays)
+  expect amendment.paid.postage.units + owed == amendment.amended.postage.units
+}
+
+test "an amended mailing is left alone when it's amended again with no changes" (seed: u64) {
+  case = random_case(seed)
+  trays = amended_trays(case)
+  expect amend(Tariff(case.terms), trays, []).trays == trays
+}
