@@ -1,12 +1,14 @@
-// The library's entry point. `amend` takes a paid mailing and its changes, and returns the repacked
-// trays, the amended statement and the balance or refund.
-import ./changes { Change, apply_changes }
+// The library's entry point. `amend` takes a paid mailing and its changes, and returns the
+// instructions for repacking it, the amended statement and the balance or refund.
+import ./changes { Change, apply_changes, net_changes }
+import ./instructions { Instruction, change_instructions, packing_instructions }
 import ./mailing { Tray, check_trays, is_mailable, letters_in }
 import ./repack { repack }
 import ./statement { Settlement, Statement, is_statement_of, settle, settles, statement_of }
 import ./tariff { Tariff }
 
 pub data Amendment {
+  instructions: List<Instruction>,
   trays: List<Tray>,  // The repacked mailing, which can be amended again.
   paid: Statement,
   amended: Statement,
@@ -49,9 +51,12 @@ pub fn amend(tariff: Tariff, trays: [Tray], changes: [Change]) -> Amendment {
   repacked = repack(tariff, edited)
   if not passes_audit(tariff, trays, edited, repacked) { panic("the repacking breaks a rule") }
 
+  instructions =
+    change_instructions(trays, net_changes(changes)) + packing_instructions(edited, repacked)
   paid = statement_of(tariff, trays)
   amended = statement_of(tariff, repacked)
-  Amendment { trays: repacked, paid, amended, settlement: settle(paid.postage, amended.postage) }
+  settlement = settle(paid.postage, amended.postage)
+  Amendment { instructions, trays: repacked, paid, amended, settlement }
 }
 
 // The repacking is a heuristic, so every answer is checked before anyone acts on it.
