@@ -1,0 +1,82 @@
+// Reads the tray list and the changes from CSV.
+import csv
+import ./postage/areas { Name }
+import ./postage/changes { Action, Change }
+import ./postage/mailing { Letter, Tray }
+import ./postage/tariff { Count, Weight }
+
+data TrayRow { tray: Name, area: Name, letter: Name, postal_code: Name, weight: Weight }
+TrayRow is csv.Csv
+
+type Verb = withdraw | readdress | add_pages
+data ChangeRow { letter: Name, change: Verb, detail: Name? }
+ChangeRow is csv.Csv
+
+pub type SheetProblem =
+  | missing_column(name: Text)
+  | two_labels(line: Int, tray: Text)
+  | bad_detail(line: Int, needed: Detail)
+
+pub table Detail | rule: LogLine {
+  blank          | "withdraw takes no detail"
+  postal_code    | "readdress needs a postal code as its detail"
+  pages          | "add_pages needs a number of pages, from 1 up, as its detail"
+}
+
+pub SheetProblem is Shown {
+  fn text(self) -> LogLine {
+    match self {
+      :missing_column(name) => "the first line has no column named {name}"
+      :two_labels(line, tray) => "line {line}: tray {tray} has another area on an earlier line"
+      :bad_detail(line, needed) => "line {line}: {needed.rule}"
+    }
+  }
+}
+
+// The header is checked even if no rows follow, so that an empty file doesn't pass for a list.
+fn for_each_row<Row: csv.Csv + Owned, E>(text: Str, handle: fn(Int, Row) fails E) {
+  var reader = csv.named_reader(text, ',')
+  for name in csv.column_names<Row>() {
+    if not reader.names.has(name) { fail SheetProblem.missing_column(name) }
+  }
+
+  while reader.next() {
+    handle(reader.line, reader.decode<Row>(csv.RecordOptions { trim_cells: true }))
+  }
+}
+
+// Each row is a letter. A tray's rows don't have to be together.
+pub fn read_trays(text: Str) -> List<Tray> {
+  var trays = Map<Text, Tray>()
+  for_each_row(text, (line: Int, row: TrayRow) => {
+    edit tray =
+      trays.get_or_insert_by(row.tray, () => Tray { id: row.tray, area: row.area, letters: [] })
+    if tray.area != row.area { fail SheetProblem.two_labels(line, row.tray) }
+    tray.letters.push(Letter { id: row.letter, postal_code: row.postal_code, weight: row.weight })
+  })
+
+  trays.values()
+}
+
+pub fn read_changes(text: Str) -> List<Change> {
+  var changes = List<Change>()
+  for_each_row(text, (line: Int, row: ChangeRow) => {
+    changes.push(Change { letter: row.letter, action: action_of(line, row) })
+  })
+
+  changes
+}
+
+fn action_of(line: Int, row: ChangeRow) -> Action {
+  match row.change {
+    :withdraw => if row.detail is none {
+      :withdraw
+    } else {
+      fail SheetProblem.bad_detail(line, :blank)
+    }
+    :readdress => :readdress(row.detail else fail SheetProblem.bad_detail(line, :postal_code))
+    :add_pages => :add_pages(page_count(row.detail) else fail SheetProblem.bad_detail(line, :pages))
+  }
+}
+
+fn page_count(detail: Name?) -> Count? { Count.of(try (try detail).to_int()) }
