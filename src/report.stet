@@ -1,0 +1,78 @@
+// Writes an amendment for people to read.
+import printf
+import unicode
+import ./postage/amendment { Amendment }
+import ./postage/instructions { Instruction }
+import ./postage/statement { Settlement, Statement }
+
+pub fn report(amendment: Amendment) -> Text {
+  [
+    "Repacking instructions\n{instruction_list(amendment.instructions)}",
+    "Amended postage statement\n{statement_table(amendment.amended)}",
+    summary(amendment),
+  ].join("\n")
+}
+
+fn instruction_list(steps: [Instruction]) -> Text {
+  if steps.is_empty() { return "There is nothing to do.\n" }
+
+  var list = ""
+  for at, step in steps {
+    list.add("{at + 1}. {printf.replace_control_chars(sentence(step))}\n")
+  }
+
+  if steps.count(step => step is :move(_, _, _)) > 1 {
+    list.add("If a tray is full, set its new letters aside until the others have been taken out.\n")
+  }
+
+  list
+}
+
+fn sentence(step: Instruction) -> Text {
+  match step {
+    :withdraw(tray, letter) => "In tray {tray}, withdraw {letter}."
+    :readdress(tray, letter, code) => "In tray {tray}, readdress {letter} to {code}."
+    :add_pages(tray, letter, pages) =>
+      "In tray {tray}, add {pages.with_noun("page", "pages")} to {letter}."
+    :start_tray(tray, area) => "Start tray {tray}, labeled {area}."
+    :move(from, to, letters) => "From tray {from} to tray {to}, move {letters.join(", ")}."
+    :move_rest(from, to, count) => "From tray {from} to tray {to}, move all that's left ({count.with_noun("letter", "letters")})."
+    :relabel(tray, old_area, new_area) => "Relabel tray {tray} from {old_area} to {new_area}."
+    :retire(tray) => "Remove the empty tray {tray}."
+  }
+}
+
+fn statement_table(statement: Statement) -> Text {
+  var rows: List<List<Text>> = [["Level", "Weight up to", "Letters", "Price", "Amount"]]
+  for line in statement.lines {
+    rows.push([
+      line.rate.level,
+      line.rate.up_to.text().without_trailing_zeros(),
+      line.letters.with_commas(),
+      line.rate.price.text(),
+      line.amount.text().with_commas(),
+    ])
+  }
+
+  letters = statement.lines.sum(line => line.letters)
+  rows.push(["Total", "", letters.with_commas(), "", statement.total.text().with_commas()])
+  unicode.format_table(rows, [:left, :right, :right, :right, :right])
+}
+
+fn summary(amendment: Amendment) -> Text {
+  rows: List<List<Text>> = [
+    ["Amended postage", amendment.amended.postage.text().with_commas()],
+    ["Already paid", amendment.paid.postage.text().with_commas()],
+    settlement_row(amendment.settlement),
+  ]
+
+  unicode.format_table(rows, [:left, :right])
+}
+
+fn settlement_row(settlement: Settlement) -> List<Text> {
+  match settlement {
+    :balance_due(amount) => ["Balance due", amount.text().with_commas()]
+    :refund(amount) => ["Refund", amount.text().with_commas()]
+    :nothing_due => ["Nothing due", "0.00"]
+  }
+}
