@@ -1,6 +1,6 @@
 // These tests run the real main on a simulated machine, which starts with the files in example/.
 import tasks
-import server/scenarios { CommandResult, run_command, write_file }
+import server/scenarios { CommandResult, check_all_or_nothing, read_file, run_command, write_file }
 
 const tariff_json: Str = embed "../example/tariff.json"
 const trays_csv: Str = embed "../example/trays.csv"
@@ -74,6 +74,42 @@ test "a misspelled field or a negative price in the tariff is refused" with scen
 test "a missing file exits with 2" with scenarios {
   with_example(() => {
     expect run_command("tariff.json trays.csv x") == error_result(2, `"x": no such file or folder`)
+  })
+}
+
+test "the saved trays can be amended again, from the postage that was settled" with scenarios {
+  with_example(() => {
+    expect run_command("{inputs} --save repacked.csv") == CommandResult { stdout: example_report }
+
+    write_file("later.csv", "letter,change,detail\nL07,withdraw,\n")
+    output = run_command("tariff.json repacked.csv later.csv").stdout
+    expect output.contains("1. In tray new-1, withdraw L07.\n")
+    expect output.ends_with("Already paid     8.66\nRefund           0.78\n")
+  })
+}
+
+test "an input is never replaced, and a refused run saves nothing" with scenarios {
+  with_example(() => {
+    expect run_command("{inputs} --save ./trays.csv").exit_code == 2
+    expect read_file("trays.csv") == trays_csv
+
+    write_file("changes.csv", "letter,change,detail\nL99,withdraw,\n")
+    expect run_command("{inputs} --save repacked.csv").exit_code == 1
+    expect read_file("repacked.csv") is none
+  })
+}
+
+test "if the trays can't be saved, there's no report, and it exits with 3" with scenarios {
+  with_example(() => {
+    result = run_command("{inputs} --save missing/repacked.csv")
+    expect result.exit_code == 3 and result.stdout == ""
+  })
+}
+
+test "whatever fails, the saved tray list is the old one or the new one" with scenarios {
+  with_example(() => {
+    write_file("repacked.csv", "an earlier list")
+    check_all_or_nothing("{inputs} --save repacked.csv")
   })
 }
 

@@ -1,4 +1,4 @@
-// Reads the tray list and the changes from CSV.
+// Reads the tray list and the changes from CSV, and writes a tray list in the same form.
 import csv
 import ./postage/areas { Name }
 import ./postage/changes { Action, Change }
@@ -56,6 +56,19 @@ pub fn read_trays(text: Str) -> List<Tray> {
   })
 
   trays.values()
+}
+
+pub fn write_trays(trays: [Tray]) -> Text {
+  var writer = csv.Writer.for_programs(',', line_ending: :lf)
+  writer.write_header<TrayRow>()
+  for tray in trays {
+    for letter in tray.letters {
+      weight = letter.weight.text().without_trailing_zeros()
+      writer.write_row([tray.id, tray.area, letter.id, letter.postal_code, weight])
+    }
+  }
+
+  writer.take_text()
 }
 
 pub fn read_changes(text: Str) -> List<Change> {

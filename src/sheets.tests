@@ -27,6 +27,11 @@ test "a letter needs an id and a weight above 0" {
   ) fails csv.RecordError { column: "weight", line: 2, .. }
 }
 
+test "a tray list reads back as it was written" (id: Name, area: Name, code: Name, weight: Weight) {
+  trays = [tray(id, area, 2, code, weight)]
+  expect read_trays(write_trays(trays)) == trays
+}
+
 test "each kind of change is read" {
   expect read_changes(changes_header + "A1,withdraw,\nA2,readdress,02134\nA3,add_pages,2\n")
     == [withdraw("A1"), readdress("A2", "02134"), add_pages("A3", 2)]
