@@ -1,0 +1,106 @@
+#!/usr/bin/env python3
+# Runs the built program on mailings of a real size, and checks the trays that it saves and the
+# postage that it prints. Pass a number of letters to try another size.
+import collections, csv, json, os, random, subprocess, sys, time
+
+LETTERS = int(sys.argv[1]) if len(sys.argv) > 1 else 200_000
+MINIMUM, CAPACITY, TRAY_GRAMS, PAGE_GRAMS = 150, 400, 9000, 5
+STEPS = [28, 56, 99]
+MILLS = {"5-digit": [593, 873, 1153], "3-digit": [641, 921, 1201], "mixed": [780, 1070, 1360]}
+
+
+def level_of(area):
+    return "mixed" if area == "mixed" else f"{len(area)}-digit"
+
+
+def write_tariff(codes):
+    areas = [{"name": "mixed", "level": "mixed", "codes": ["?????"]}]
+    for name in sorted({code[:3] for code in codes}) + codes:
+        parent = "mixed" if len(name) == 3 else name[:3]
+        areas.append({"name": name, "level": level_of(name), "parent": parent,
+                      "codes": [name.ljust(5, "?")]})
+    levels = [{"name": name, "minimum": 1 if name == "mixed" else MINIMUM,
+               "prices": [price / 1000 for price in prices]} for name, prices in MILLS.items()]
+    with open("tariff.json", "w") as file:
+        json.dump({"tray": {"letters": CAPACITY, "weight": TRAY_GRAMS}, "page_weight": PAGE_GRAMS,
+                   "weight_steps": STEPS, "levels": levels, "areas": areas}, file)
+
+
+def write_csv(path, header, rows):
+    with open(path, "w", newline="") as file:
+        csv.writer(file).writerows([header.split(",")] + rows)
+
+
+# Many trays are just at their minimum, and the rest are nearly full by count or by weight.
+def make_rows(codes):
+    rows = []
+    while len(rows) < LETTERS:
+        tray, code = f"T{len(rows)}", random.choice(codes)
+        area = random.choice([code, code, code, code[:3]])
+        count, grams = random.choice([(150, 20), (151, 25), (150, 60), (360, 25), (400, 20)])
+        rows += [(tray, area, f"{tray}-{at}", code, grams) for at in range(count)]
+    return rows
+
+
+def postage(rows):
+    mills = sum(MILLS[level_of(area)][sum(grams > step for step in STEPS)]
+                for _, area, _, _, grams in rows)
+    cents = (mills + 5) // 10
+    return f"{cents // 100:,}.{cents % 100:02}"
+
+
+def check(before, changes, after, report):
+    letters = {letter: (code, grams) for _, _, letter, code, grams in before}
+    for letter, change, detail in changes:
+        code, grams = letters.pop(letter)
+        if change == "readdress":
+            letters[letter] = (detail, grams)
+        elif change == "add_pages":
+            letters[letter] = (code, grams + detail * PAGE_GRAMS)
+    assert len(after) == len(letters)
+    assert {letter: (code, grams) for _, _, letter, code, grams in after} == letters
+
+    trays = collections.defaultdict(list)
+    for tray, area, _, code, grams in after:
+        assert area == "mixed" or code.startswith(area)
+        trays[tray, area].append(grams)
+    for (_, area), weights in trays.items():
+        assert area == "mixed" or len(weights) >= MINIMUM
+        assert len(weights) <= CAPACITY and sum(weights) <= TRAY_GRAMS
+
+    changed = {letter for letter, _, _ in changes}
+    touched = {row[0] for row in before if row[2] in changed}
+    assert all(row[0] in touched or row[:2] in trays for row in before)
+
+    amended, paid = (line.split()[-1] for line in report.splitlines()[-3:-1])
+    assert (amended, paid) == (postage(after), postage(before))
+
+
+def run(name, code_count, change_count, verbs):
+    codes = [str(20000 + at * 7) for at in range(code_count)]
+    before = make_rows(codes)
+    changes = []
+    for row in random.sample(before, change_count):
+        verb = random.choice(verbs)
+        detail = {"withdraw": "", "readdress": random.choice(codes), "add_pages": 1}[verb]
+        changes.append((row[2], verb, detail))
+    write_tariff(codes)
+    write_csv("trays.csv", "tray,area,letter,postal_code,weight", before)
+    write_csv("changes.csv", "letter,change,detail", changes)
+
+    start = time.monotonic()
+    command = [os.environ["PROGRAM"], "tariff.json", "trays.csv", "changes.csv", "--save", "out.csv"]
+    report = subprocess.run(command, check=True, stdout=subprocess.PIPE, text=True).stdout
+    print(f"{name}: {time.monotonic() - start:.1f} s")
+
+    with open("out.csv", newline="") as file:
+        after = [(*row[:4], int(row[4])) for row in list(csv.reader(file))[1:]]
+    check(before, changes, after, report)
+
+
+random.seed(1)
+every_verb = ["withdraw", "readdress", "add_pages"]
+run("hundreds of changes", LETTERS // 500, 900, every_verb)
+run("every letter changes", LETTERS // 500, LETTERS, every_verb)
+run("every letter in one area gains a page", 1, LETTERS, ["add_pages"])
+run("every letter swaps between two areas", 2, LETTERS, ["readdress"])
