@@ -27,7 +27,7 @@ internal fn repack(tariff: Tariff, edited: [Tray]) -> List<Tray> {
 
 fn station_for(edit stations: Stations, tariff: Tariff, area: Str) -> edit Station {
   level = tariff.level_of(area) else panic("the area is in the tariff")
-  stations.get_or_insert(area, Station { minimum: level.minimum })
+  stations.get_or_insert(area, Station { minimum: level.minimum, capacity: tariff.capacity })
 }
 
 // Takes out the letters that their trays don't serve or can't hold. Each of those waits at its own

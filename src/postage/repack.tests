@@ -100,3 +100,14 @@ test "a group borrows no more letters than it has" {
   expect repacked(trays, [withdraw("A1"), withdraw("A2")])[0] == "A 20001: A3 A4 B5 B6"
   expect repacked(trays, [withdraw("A1"), withdraw("A2"), withdraw("A3")])[0] == "A mixed: A4"
 }
+
+test "letters that won't all fit in the spare room start a tray before they use it" {
+  trays = [
+    tray("A", "20001", 4, "20001"),
+    tray("B", "20001", 4, "20001"),
+    tray("C", "22201", 5, "22201"),
+  ]
+  changes = ["C1", "C2", "C3", "C4", "C5"].map(id => readdress(id, "20001"))
+  expect repacked(trays, changes)
+    == ["A 20001: A1 A2 A3 A4", "B 20001: B1 B2 B3 B4", "new-1 20001: C1 C2 C3 C4 C5"]
+}

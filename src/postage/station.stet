@@ -1,15 +1,17 @@
 // Decides which letters can travel in trays labeled with one area.
 import ./load { Load }
-import ./tariff { Count, Mass }
+import ./tariff { Capacity, Count, Mass }
 
 internal data Station {
   minimum: Count,
+  capacity: Capacity,
   standing: List<Load> = [],  // Trays that have this label and meet its minimum.
   waiting: List<Load> = [],   // Undersized groups and single letters, which need a place.
 }
 
 // Places the waiting groups, largest first, and returns what has to go to a broader area.
 internal fn Station.place_waiting(edit self) -> List<Load> {
+  trays_needed = @fewest_trays()
   var groups = replace(edit @waiting, [])
   groups.sort_by(group => (-group.size(), group.weight()))
   var queue = Deque<Load>(), unplaced = List<Load>()
@@ -19,13 +21,17 @@ internal fn Station.place_waiting(edit self) -> List<Load> {
   var may_start_trays = true
   while queue.pop_front() is some(next) {
     var group = next
-    if group.is_empty() or @merge_whole(edit group) { continue }
+    if group.is_empty() { continue }
+
+    // Trays that are sure to be needed are started first, while there are letters to fill them.
+    if @standing.size >= trays_needed and @merge_whole(edit group) { continue }
     if may_start_trays and @top_up(edit group, edit queue) {
       @standing.push(group)
-    } else {
-      if group.size() == 1 { may_start_trays = false }
-      unplaced.push(group)
+      continue
     }
+
+    if group.size() == 1 { may_start_trays = false }
+    if not @merge_whole(edit group) { unplaced.push(group) }
   }
 
   // A group is split up only as a last resort, since that's the most work for staff.
@@ -35,6 +41,16 @@ internal fn Station.place_waiting(edit self) -> List<Load> {
 
   unplaced.retain(group => not group.is_empty())
   unplaced
+}
+
+// No fewer trays than this could hold all the letters that are here.
+fn Station.fewest_trays(self) -> i128 {
+  letters = @standing.sum(load => load.size()) + @waiting.sum(load => load.size())
+  var weight: i128 = 0
+  for load in @standing { weight += load.weight().units }
+  for load in @waiting { weight += load.weight().units }
+  per_tray = @capacity.weight.units
+  max(i128(letters.ceil_div(@capacity.letters)), (weight + per_tray - 1) / per_tray)
 }
 
 // Empties the group into one standing tray, or returns false if none has room for all of it.
