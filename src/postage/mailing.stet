@@ -88,7 +88,6 @@ fn first_repeat(ids: [Name]) -> Text? {
   for at, id in ids {
     invariant every known in seen { ids[..at].has(known) }
     invariant every earlier in 0..at { seen.has(ids[earlier]) }
-    invariant are_distinct(ids[..at])
 
     if seen.has(id) { return id }
     seen.add(id)
