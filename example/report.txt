@@ -5,7 +5,7 @@ Repacking instructions
 4. Start tray new-1, labeled mixed.
 5. From tray T2 to tray new-1, move L07.
 6. From tray T3 to tray new-1, move L10.
-7. From tray T2 to tray T1, move all that's left (3 letters).
+7. From tray T2 to tray T1, move the remaining 3 letters.
 8. Relabel tray T1 from 20001 to 200.
 9. Remove the empty tray T2.
 If a tray is full, set its new letters aside until the others have been taken out.

@@ -36,7 +36,8 @@ fn sentence(step: Instruction) -> Text {
       "In tray {tray}, add {pages.with_noun("page", "pages")} to {letter}."
     :start_tray(tray, area) => "Start tray {tray}, labeled {area}."
     :move(from, to, letters) => "From tray {from} to tray {to}, move {letters.join(", ")}."
-    :move_rest(from, to, count) => "From tray {from} to tray {to}, move all that's left ({count.with_noun("letter", "letters")})."
+    :move_rest(from, to, count) =>
+      "From tray {from} to tray {to}, move the remaining {count.with_noun("letter", "letters")}."
     :relabel(tray, old_area, new_area) => "Relabel tray {tray} from {old_area} to {new_area}."
     :retire(tray) => "Remove the empty tray {tray}."
   }

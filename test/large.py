@@ -89,7 +89,7 @@ def run(name, code_count, change_count, verbs):
     write_csv("changes.csv", "letter,change,detail", changes)
 
     start = time.monotonic()
-    command = [os.environ["PROGRAM"], "tariff.json", "trays.csv", "changes.csv", "--save", "out.csv"]
+    command = [os.environ["PROGRAM"], *"tariff.json trays.csv changes.csv --save out.csv".split()]
     report = subprocess.run(command, check=True, stdout=subprocess.PIPE, text=True).stdout
     print(f"{name}: {time.monotonic() - start:.1f} s")
 

@@ -2,9 +2,9 @@
 # Runs the built program, $PROGRAM, on the example.
 set -eu
 
-example=$(dirname "$0")/../example
-"$PROGRAM" "$example/tariff.json" "$example/trays.csv" "$example/changes.csv" > report.txt
-diff "$example/report.txt" report.txt
+cp "$(dirname "$0")"/../example/* .
+"$PROGRAM" tariff.json trays.csv changes.csv > printed.txt
+diff report.txt printed.txt
 
-"$PROGRAM" "$example/tariff.json" "$example/trays.csv" "$example/changes.csv" --save out.csv > report.txt
+"$PROGRAM" tariff.json trays.csv changes.csv --save out.csv > printed.txt
 grep -qx 'new-1,mixed,L10,22201,29.5' out.csv

@@ -84,7 +84,7 @@ type TopUp { gifts: Map<Donor, Int> = Map(), missing: Int, room: Mass }
 
 // Asks the smallest groups first, since their letters are the least likely to make a tray, and then
 // the standing trays, for letters above their minimum. Those may give only half of the minimum in
-// all, so that staff never move more letters than the move saves a discount for.
+// all, since it isn't worth moving a trayful to save the discount on a few letters.
 fn Station.plan_top_up(self, group: Load, queue: Deque<Load>) -> TopUp? {
   var plan = TopUp { missing: max(@minimum - group.size(), 0), room: group.room }
   var may_borrow = @minimum / 2
