@@ -140,3 +140,15 @@ fn amend_texts(texts: [Text]) -> Text {
   tariff = Tariff(json.decode_strict<Terms>(texts[0]))
   report(amend(tariff, sheets.read_trays(texts[1]), sheets.read_changes(texts[2])))
 }
+
+test "a bad tray list is refused with its file and line" with scenarios {
+  with_example(() => {
+    write_file("trays.csv", trays_csv.replace("T1,20001,L02", "T1,200,L02"))
+    expect run_command(inputs)
+      == error_result(1, "trays.csv: line 3: tray T1 has another area on an earlier line")
+  })
+}
+
+test "a missing argument exits with 2" with scenarios {
+  with_example(() => { expect run_command("tariff.json trays.csv").exit_code == 2 })
+}

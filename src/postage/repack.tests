@@ -1,5 +1,5 @@
 import ./changes { Change, apply_changes }
-import ./samples { add_pages, readdress, small_tariff, tray, withdraw }
+import ./samples { add_pages, readdress, small_tariff, small_terms, tray, withdraw }
 
 // Describes each tray that results by its id, its label and its letters.
 fn repacked(trays: [Tray], changes: [Change]) -> List<Text> {
@@ -110,4 +110,15 @@ test "letters that won't all fit in the spare room start a tray before they use 
   changes = ["C1", "C2", "C3", "C4", "C5"].map(id => readdress(id, "20001"))
   expect repacked(trays, changes)
     == ["A 20001: A1 A2 A3 A4", "B 20001: B1 B2 B3 B4", "new-1 20001: C1 C2 C3 C4 C5"]
+}
+
+test "a level whose minimum is more than a tray holds is passed over" {
+  var terms = small_terms()
+  terms.levels[1].minimum = 7
+  tariff = Tariff(terms)
+  trays = ["A", "B", "C"].map(id => tray(id, "20001", 4, "20001"))
+  changes =
+    trays.flat_map(old_tray => old_tray.letters).map(letter => readdress(letter.id, "20003"))
+  expect repack(tariff, apply_changes(tariff, trays, changes)).map(result => result.area)
+    == ["mixed", "mixed"]
 }
