@@ -21,3 +21,30 @@
 6. The statement charges each letter once, at its tray's rate, and what was paid plus the balance,
    or less the refund, is the amended postage.
 7. Staff who follow the instructions end up with the trays that the statement describes.
+
+## Other rules that a user would notice
+Changes:
+- One change that can't be made refuses them all. That's an unknown letter, a new address that no
+  area serves, or pages that make a letter too heavy for every weight step or for an empty tray.
+- A letter's extra pages add up, and its last address counts.
+- A withdrawal cancels the letter's earlier changes, and may be repeated. Any other change after it
+  is refused.
+
+Repacking:
+- A changed letter stays in its tray if that still serves it. Otherwise it starts again from its own
+  narrowest area.
+- An overweight tray gives up its heaviest letters, which start again in the same way.
+- An undersized group is merged whole into a tray for its area, or topped up to the minimum. Failing
+  that, it fills what room the area's trays have, and the rest moves up to the parent area.
+- A top-up uses other displaced letters first. It may then borrow up to half of the minimum from the
+  spare letters of trays for the same area, even untouched ones. Their price stays the same.
+- Letters are never taken from a tray of another area to save a discount.
+- A group keeps its tray when it moves up, unless it's merged. New trays are named new-1, new-2 and
+  so on, skipping any id that's in the tray list.
+
+Money and files:
+- Each statement's total is rounded once, to the cent, with halves up. The balance or refund is the
+  difference between the rounded totals, so several amendments in a row don't drift.
+- Ids, names and postal codes are compared exactly, apart from spaces around a CSV cell. Postal codes
+  are ASCII, and 20001-1234 is served only if an area lists a code of that length.
+- `--save` refuses to replace an input file.
