@@ -1,42 +1,88 @@
-// Makes small random mailings, whose trays are often right at their limits. The hierarchy is that
-// of the sample tariff, where an area's name is the start of every code that it serves.
+// Makes small random tariffs, and mailings whose trays are often right at their limits.
 import random
-import ./areas { Name }
+import ./areas { Area, Name }
 import ./changes { Change }
 import ./mailing { Letter, Tray }
+import ./plain { areas_serving, level_for }
 import ./samples { add_pages, readdress, small_terms, withdraw }
-import ./tariff { Capacity, Mass, Terms }
+import ./tariff { Capacity, Level, Mass, Money, Price, Terms }
 
 pub data Case { terms: Terms, trays: List<Tray>, changes: List<Change> }
 
-const labels: List<Text> = ["20001", "20001", "20002", "22201", "200", "200", "222", "mixed"]
-const codes: List<Text> = ["20001", "20002", "20003", "22201", "22202", "99999"]
+const sample_codes: List<Text> = ["20001", "20002", "20003", "22201", "22202", "99999"]
 
-pub fn label_serves(label: Str, code: Str) -> Bool { label == "mixed" or code.starts_with(label) }
+// There are few of these, so that the areas' patterns overlap.
+pub const short_codes: List<Text> = [
+  "00", "01", "10", "11", "000", "001", "010", "011", "100", "101", "110", "111",
+]
 
-// Returns the position of a label's level in the sample tariff.
-pub fn level_at(label: Str) -> Int {
-  if label == "mixed" { 2 } else if label.size == 3 { 1 } else { 0 }
-}
-
+// One case in three has the sample tariff's areas, and the rest have random ones.
 pub fn random_case(seed: u64) -> Case {
-  var rng = random.new(seed), terms = small_terms()
+  var rng = random.new(seed)
+  var terms = if rng.below(3) == 0 { small_terms() } else { random_terms(edit rng) }
   capacity = 1 + rng.below(9)
   terms.tray = Capacity { letters: capacity, weight: Mass(100 + rng.below(150)) }
-  for level in 0..2 { terms.levels[level].minimum = 1 + rng.below(capacity) }
+  top_levels = terms.areas.filter(area => area.parent is none).map(area => area.level)
+  for edit level in terms.levels {
+    if not top_levels.has(level.name) { level.minimum = 1 + rng.below(capacity + 1) }
+  }
 
-  trays = List.filled_by(rng.below(12), at => random_tray(edit rng, terms, "T{at}"))
-  Case { terms, trays, changes: random_changes(edit rng, trays) }
+  codes = (sample_codes + short_codes).filter(code => not areas_serving(terms, code).is_empty())
+  trays = List.filled_by(rng.below(12), at => {
+    id = if rng.below(8) == 0 { "new-{at}" } else { "T{at}" }
+    random_tray(edit rng, terms, codes, id)
+  })
+
+  Case { terms, trays, changes: random_changes(edit rng, trays, codes) }
+}
+
+// Prices often tie, and a broader level may be the cheaper one.
+pub fn random_terms(edit rng: random.Rng) -> Terms {
+  var terms = small_terms()
+  terms.weight_steps.retain(limit => limit == 100 or rng.below(3) > 0)
+  terms.levels = List.filled_by(5, at => Level {
+    name: "level {at}",
+    minimum: 1,
+    prices: terms.weight_steps.map(_ => Price(Money.units(1125 * rng.below(6)))),
+  })
+
+  rng.shuffle(edit terms.levels)
+  terms.areas = random_areas(edit rng)
+  terms
+}
+
+// There may be several top areas, which use levels 0 and 1. An area has any number of codes, which
+// needn't look like its parent's, and it may have the same level as its parent.
+fn random_areas(edit rng: random.Rng) -> List<Area> {
+  var areas = List.filled_by(1 + rng.below(8), at => if at == 0 or rng.below(5) == 0 {
+    Area { name: "area {at}", level: "level {rng.below(2)}" }
+  } else {
+    Area { name: "area {at}", level: "level {1 + rng.below(4)}", parent: "area {rng.below(at)}" }
+  })
+
+  var patterns = Set<Text>()
+  for _ in 0..1 + rng.below(12) {
+    code = pick(edit rng, short_codes)
+    patterns.add(code.first_bytes(rng.below(code.size + 1)).pad_end(code.size, '?'))
+  }
+
+  for pattern in patterns { areas[rng.below(areas.size)].codes.push(pattern) }
+  rng.shuffle(edit areas)
+  areas
 }
 
 fn pick(edit rng: random.Rng, names: [Text]) -> Text { names[rng.below(names.size)] }
 
-fn random_tray(edit rng: random.Rng, terms: Terms, id: Name) -> Tray {
-  area = pick(edit rng, labels)
-  minimum = terms.levels[level_at(area)].minimum
+fn random_tray(edit rng: random.Rng, terms: Terms, codes: [Text], id: Name) -> Tray {
+  labels = areas_serving(terms, pick(edit rng, codes))
+    .filter(label => level_for(terms, label).minimum <= terms.tray.letters)
+
+  // Narrow labels are the likeliest, since those are the trays with discounts to lose.
+  area = labels[rng.below(1 + rng.below(labels.size))]
+  minimum = level_for(terms, area).minimum
   count = minimum + rng.below(2) * rng.below(terms.tray.letters - minimum + 1)
   heaviest = min(terms.tray.weight.to_int(:down) / count, 65)
-  served = codes.filter(code => label_serves(area, code))
+  served = codes.filter(code => areas_serving(terms, code).has(area))
   letters = List.filled_by(count, at => Letter {
     id: "{id}-{at}",
     postal_code: pick(edit rng, served),
@@ -47,7 +93,7 @@ fn random_tray(edit rng: random.Rng, terms: Terms, id: Name) -> Tray {
 }
 
 // A letter may be changed in every way at once, but never past the heaviest weight step.
-fn random_changes(edit rng: random.Rng, trays: [Tray]) -> List<Change> {
+fn random_changes(edit rng: random.Rng, trays: [Tray], codes: [Text]) -> List<Change> {
   one_in = 2 + rng.below(20)
   var changes = List<Change>(), withdrawals = List<Change>()
   for letter in trays.flat_map(tray => tray.letters) {

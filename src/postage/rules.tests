@@ -1,7 +1,8 @@
 // Tries the spec's rules on random mailings, with none of the library's own lookups or checks.
 import ./amendment { amend }
-import ./generated { Case, label_serves, level_at, random_case }
+import ./generated { Case, random_case }
 import ./mailing { Letter, Tray }
+import ./plain { areas_serving, level_for, rate_for }
 import ./tariff { Money, Tariff, Terms }
 
 fn amended_trays(case: Case) -> List<Tray> {
@@ -34,10 +35,7 @@ fn can_hold(terms: Terms, letters: [Letter]) -> Bool {
 fn cents_for(terms: Terms, trays: [Tray]) -> Int {
   var total: Money = 0
   for tray in trays {
-    for letter in tray.letters {
-      step = terms.weight_steps.count(limit => limit < letter.weight)
-      total += terms.levels[level_at(tray.area)].prices[step]
-    }
+    for letter in tray.letters { total += rate_for(terms, tray.area, letter.weight).price }
   }
 
   (total.units + 50) / 100
@@ -49,14 +47,14 @@ test "every remaining letter is in exactly one tray, which serves it" (seed: u64
   remaining = case.trays.flat_map(tray => tray.letters).filter_map(letter => changed(case, letter))
   expect trays.sum(tray => tray.letters.size) == remaining.size
   for letter in remaining {
-    expect label_serves(holder(trays, letter).area, letter.postal_code)
+    expect areas_serving(case.terms, letter.postal_code).has(holder(trays, letter).area)
   }
 }
 
 test "every tray meets its minimum and is within its capacity" (seed: u64) {
   case = random_case(seed)
   for tray in amended_trays(case) {
-    expect tray.letters.size >= case.terms.levels[level_at(tray.area)].minimum
+    expect tray.letters.size >= level_for(case.terms, tray.area).minimum
     expect can_hold(case.terms, tray.letters)
   }
 }
@@ -76,16 +74,12 @@ test "no letter moves up past a tray that has room for it" (seed: u64) {
   trays = amended_trays(case)
   for before in case.trays {
     for letter in before.letters.filter_map(letter => changed(case, letter)) {
-      first_level = if label_serves(before.area, letter.postal_code) {
-        level_at(before.area)
-      } else {
-        0
-      }
-
-      last_level = level_at(holder(trays, letter).area)
+      chain = areas_serving(case.terms, letter.postal_code)
+      start = chain.find(before.area) else 0
+      end = chain.find(holder(trays, letter).area) else panic("its tray serves it")
       expect not trays.any(
-        tray => first_level <= level_at(tray.area) < last_level
-          and label_serves(tray.area, letter.postal_code)
+        tray => chain.find(tray.area) is some(at)
+          and start <= at < end
           and can_hold(case.terms, tray.letters + [letter])
       )
     }

@@ -1,3 +1,6 @@
+import random
+import ./generated { random_terms, short_codes }
+import ./plain { areas_serving, level_for, rate_for }
 import ./samples { small_tariff, small_terms }
 
 test "a label has its area's level" {
@@ -43,4 +46,25 @@ test "the broadest area has to take even one letter" {
   var terms = small_terms()
   terms.levels[2].minimum = 2
   expect Tariff(terms) fails TariffProblem.no_fallback("mixed")
+}
+
+test "the lookups agree with a plain search of the terms" (seed: u64) {
+  var rng = random.new(seed)
+  terms = random_terms(edit rng)
+  tariff = Tariff(terms)
+  for code in short_codes {
+    chain = areas_serving(terms, code)
+    expect tariff.hierarchy.narrowest_for(code) == chain.first()
+    for area in terms.areas {
+      expect tariff.hierarchy.serves(area.name, code) == chain.has(area.name)
+    }
+  }
+
+  weights: List<Weight> = [0.001, 30, 30.001, 60, 60.001, 100]
+  for area in terms.areas {
+    expect tariff.level_of(area.name) == level_for(terms, area.name)
+    for weight in weights {
+      expect tariff.rate_of(area.name, weight) == rate_for(terms, area.name, weight)
+    }
+  }
 }

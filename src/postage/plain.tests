@@ -1,0 +1,33 @@
+// Slow, plain lookups in the terms as staff wrote them. They share no code with the library's.
+import ./areas { Area }
+import ./tariff { Level, Rate, Terms, Weight }
+
+fn area_named(terms: Terms, name: Str) -> Area {
+  terms.areas.first_where(area => area.name == name) else panic("there's no such area")
+}
+
+fn matches(pattern: Str, code: Str) -> Bool {
+  pattern.size == code.size and code.starts_with(pattern.replace("?", ""))
+}
+
+// Returns the areas that serve a code, narrowest first.
+pub fn areas_serving(terms: Terms, code: Str) -> List<Text> {
+  listings = terms.areas.flat_map(area => area.codes.map(pattern => (pattern, area.name)))
+  best = listings.filter(entry => matches(entry.0, code)).min_by(entry => entry.0.count("?"))
+    else return []
+
+  var chain: List<Text> = [best.1]
+  while area_named(terms, chain[chain.size - 1]).parent is some(parent) { chain.push(parent) }
+  chain
+}
+
+pub fn level_for(terms: Terms, label: Str) -> Level {
+  name = area_named(terms, label).level
+  terms.levels.first_where(level => level.name == name) else panic("there's no such level")
+}
+
+pub fn rate_for(terms: Terms, label: Str, weight: Weight) -> Rate {
+  level = level_for(terms, label)
+  step = terms.weight_steps.count(limit => limit < weight)
+  Rate { level: level.name, up_to: terms.weight_steps[step], price: level.prices[step] }
+}
