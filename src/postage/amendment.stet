@@ -2,7 +2,7 @@
 // instructions for repacking it, the amended statement and the balance or refund.
 import ./changes { Change, apply_changes, net_changes }
 import ./instructions { Instruction, change_instructions, packing_instructions }
-import ./mailing { Tray, check_trays, is_mailable, letters_in }
+import ./mailing { Letter, Tray, check_trays, is_mailable, letters_in }
 import ./repack { repack }
 import ./statement { Settlement, Statement, is_statement_of, settle, settles, statement_of }
 import ./tariff { Tariff }
@@ -24,6 +24,20 @@ spec fn keeps_labels(original: [Tray], edited: [Tray], repacked: [Tray]) -> Bool
   }
 }
 
+// Such a tray may lend its spare letters, but only to one with the same label, and so the same
+// prices.
+spec fn keeps_rates(original: [Tray], edited: [Tray], repacked: [Tray]) -> Bool {
+  every at, before in original {
+    if edited.get(at) == before {
+      every letter in before.letters { is_under_label(repacked, before.area, letter) }
+    }
+  }
+}
+
+spec fn is_under_label(trays: [Tray], area: Str, letter: Letter) -> Bool {
+  any tray in trays { tray.area == area and tray.letters.has(letter) }
+}
+
 spec fn is_repacking(tariff: Tariff, original: [Tray], edited: [Tray], repacked: [Tray]) -> Bool {
   is_mailable(tariff, repacked)
     and is_permutation(
@@ -31,6 +45,7 @@ spec fn is_repacking(tariff: Tariff, original: [Tray], edited: [Tray], repacked:
       edited.flat_map(tray => tray.letters),
     )
     and keeps_labels(original, edited, repacked)
+    and keeps_rates(original, edited, repacked)
 }
 
 // Fails if the trays already break a postal rule, or if any of the changes can't be made.
@@ -64,7 +79,9 @@ fn passes_audit(tariff: Tariff, original: [Tray], edited: [Tray], repacked: [Tra
   claim if result { is_repacking(tariff, original, edited, repacked) }
 
   check_trays(tariff, repacked) catch _ { return false }
-  has_same_letters(edited, repacked) and has_kept_labels(original, edited, repacked)
+  has_same_letters(edited, repacked)
+    and has_kept_labels(original, edited, repacked)
+    and has_kept_rates(original, edited, repacked)
 }
 
 fn has_same_letters(edited: [Tray], repacked: [Tray]) -> Bool {
@@ -83,4 +100,32 @@ fn has_kept_labels(original: [Tray], edited: [Tray], repacked: [Tray]) -> Bool {
   }
 
   true
+}
+
+fn has_kept_rates(original: [Tray], edited: [Tray], repacked: [Tray]) -> Bool {
+  claim if result { keeps_rates(original, edited, repacked) }
+
+  var holders = Map<Str, (Int, Int)>()
+  for place, tray in repacked {
+    for at, letter in tray.letters { holders[letter.id] = (place, at) }
+  }
+
+  for at, before in original {
+    if edited.get(at) != before { continue }
+    if not before.letters.all(
+      letter => is_found(repacked, holders.get(letter.id), before.area, letter)
+    ) {
+      return false
+    }
+  }
+
+  true
+}
+
+fn is_found(trays: [Tray], place: (Int, Int)?, area: Str, letter: Letter) -> Bool {
+  claim if result { is_under_label(trays, area, letter) }
+
+  (tray_at, letter_at) = place else return false
+  tray = trays.get(tray_at) else return false
+  tray.area == area and tray.letters.get(letter_at) == letter
 }

@@ -51,3 +51,11 @@ test "the audit rejects each kind of wrong repacking" {
   )
   expect not passes_audit(small_tariff(), [a, b], [a, b], wrong)
 }
+
+test "the audit lets an untouched tray lend a letter only under its own label" {
+  area: Text = each("20001", "200", "mixed")
+  a = tray("A", "20001", 5, "20001")
+  b = tray("B", area, 4, "20001")
+  lent = [Tray { ..a, letters: a.letters[1..] }, Tray { ..b, letters: b.letters + a.letters[..1] }]
+  expect passes_audit(small_tariff(), [a, b], [a, b], lent) == (area == "20001")
+}
