@@ -1,4 +1,6 @@
 // The postal code hierarchy: which areas there are, and which addresses each of them serves.
+part proofs/areas
+
 import json { Json }
 
 // A name, an id or a postal code. Spaces around one would make two of them look alike.
@@ -32,76 +34,217 @@ pub AreaProblem is Shown {
   }
 }
 
-// Every parent is one of the areas, and no area is inside itself.
-pub type Hierarchy {
-  areas: Map<Text, Area>,
-  // For each length of code, the area that lists each fixed beginning.
-  area_by_code: Map<Int, Map<Text, Text>>,
-  pub readonly narrowest_first: List<Text>,  // Each area comes before its parent.
+// A ? in a listed code stands for any one character. An address can't have one itself.
+pub spec fn matches(pattern: [u8], code: [u8]) -> Bool {
+  pattern.size == code.size and every at, c in code {
+    c < 128 and c != '?' and (pattern[at] == c or pattern[at] == '?')
+  }
 }
 
+pub spec fn free_characters(pattern: [u8]) -> Int { pattern.count(c => c == '?') }
+
+pub spec fn is_listed(areas: [Area], code: Str) -> Bool {
+  any area in areas {
+    any pattern in area.codes { matches(pattern, code) }
+  }
+}
+
+// The area matches the code with fewer ?s than any other area does.
+pub spec fn is_best_match(areas: [Area], name: Str, code: Str) -> Bool {
+  any area in areas {
+    area.name == name and any pattern in area.codes {
+      matches(pattern, code) and others_need_more(areas, name, code, free_characters(pattern))
+    }
+  }
+}
+
+pub spec fn others_need_more(areas: [Area], name: Str, code: Str, free: Int) -> Bool {
+  every other in areas {
+    every pattern in other.codes {
+      if other.name != name and matches(pattern, code) { free_characters(pattern) > free }
+    }
+  }
+}
+
+pub type Hierarchy {
+  pub readonly listed: ProofOnly<List<Area>>,  // The areas as staff supplied them.
+  areas: Map<Text, Area>,
+  area_by_code: CodeIndex,
+  pub readonly narrowest_first: List<Text>,
+}
+  claim is_by_name(@areas, @listed)
+  claim is_index_of(@area_by_code, @listed)
+  claim is_narrowest_first(@narrowest_first, @areas)
+
+// For each length of code, the area that lists each fixed beginning.
+type CodeIndex = Map<Int, Map<Text, Text>>
+
 pub fn Hierarchy.new(list: [Area]) -> Hierarchy {
+  claim if succeeds { result.listed == list }
+
+  areas = by_name(list)
+  narrowest_first = order_by_depth(areas)
+  Hierarchy { listed: proof_only(list), areas, area_by_code: index_codes(list), narrowest_first }
+}
+
+fn by_name(list: [Area]) -> Map<Text, Area> {
+  claim if succeeds { is_by_name(result, list) }
+
   var areas = Map<Text, Area>()
-  for area in list {
+  for done, area in list {
+    invariant is_by_name(areas, list[..done])
+
     if areas.has(area.name) { fail AreaProblem.repeated_area(area.name) }
     areas[area.name] = area
   }
 
-  by_depth = list.map(area => (area.name, depth(areas, area))).sorted_by(entry => -entry.1)
-  Hierarchy {
-    areas,
-    area_by_code: index_codes(list),
-    narrowest_first: by_depth.map(entry => Text(entry.0)),
+  areas
+}
+
+fn order_by_depth(areas: Map<Text, Area>) -> List<Text> {
+  claim if succeeds { is_narrowest_first(result, areas) }
+
+  var depths = areas.keys().map(name => (name, depth(areas, name)))
+  prove every name, _ in areas {
+    any entry in depths { entry.0 == name }
   }
+
+  depths.sort_by(entry => -entry.1)
+  proof deepest_first(depths, areas)
+  depths.map(entry => entry.0)
 }
 
 // Counts the areas that are broader than this one.
-fn depth(areas: Map<Text, Area>, start: Area) -> Int {
-  var name: Str = start.name
+fn depth(areas: Map<Text, Area>, start: Str) -> Int {
+  claim if succeeds { has_depth(areas, start, result) }
+
+  var name = start
   for steps in 0..areas.size {
+    invariant every rest in 0..areas.size - steps {
+      if has_depth(areas, name, rest) { has_depth(areas, start, steps + rest) }
+    }
+
+    prove if areas.get(name) is some(area) and area.parent is none { has_depth(areas, name, 0) }
     parent = areas[name].parent else return steps
     if not areas.has(parent) { fail AreaProblem.unknown_parent(name, parent) }
+    prove every rest in 0..areas.size {
+      if has_depth(areas, parent, rest) { has_depth(areas, name, rest + 1) }
+    }
+
     name = parent
   }
 
-  fail AreaProblem.inside_itself(start.name)
+  fail AreaProblem.inside_itself(start)
 }
 
-fn index_codes(list: [Area]) -> Map<Int, Map<Text, Text>> {
-  var index = Map<Int, Map<Text, Text>>()
-  for area in list {
-    for code in area.codes {
-      (fixed, _) = code.cut('?')
-      if not code.is_ascii() or fixed.size + code.count("?") != code.size {
-        fail AreaProblem.malformed_code(area.name, code)
-      }
+fn index_codes(list: [Area]) -> CodeIndex {
+  claim if succeeds { is_index_of(result, list) }
 
-      edit same_length = index.get_or_insert(code.size, Map())
-      if same_length.has(fixed) { fail AreaProblem.repeated_code(area.name, code) }
-      same_length[fixed] = area.name
+  var index: CodeIndex = Map()
+  for done, area in list {
+    invariant has_only_listed(index, list)
+    invariant every earlier in list[..done] { has_codes(index, earlier.name, earlier.codes) }
+
+    for at, code in area.codes {
+      invariant has_only_listed(index, list)
+      invariant every earlier in list[..done] { has_codes(index, earlier.name, earlier.codes) }
+      invariant has_codes(index, area.name, area.codes[..at])
+
+      add_code(edit index, area.name, code)
     }
   }
 
   index
 }
 
-pub fn Hierarchy.get(self, name: Str) -> read Area? { @areas.get(name) }
+fn add_code(edit index: CodeIndex, area: Str, code: Str) {
+  claim if succeeds {
+    is_well_formed(code) and entry(old index, code.size, fixed_part(code)) is none
+  }
+
+  claim if succeeds {
+    every size: Int {
+      every start: Text {
+        entry(index, size, start)
+          == if size == code.size and start == fixed_part(code) {
+            some(area)
+          } else {
+            entry(old index, size, start)
+          }
+      }
+    }
+  }
+
+  fixed = fixed_part(code)
+  if not code.is_ascii() or code.bytes[fixed.size..].any(c => c != '?') {
+    fail AreaProblem.malformed_code(area, code)
+  }
+
+  edit same_length = index.get_or_insert(code.size, Map())
+  if same_length.has(fixed) { fail AreaProblem.repeated_code(area, code) }
+  same_length[fixed] = area
+}
+
+fn fixed_part(pattern: Str) -> Str { pattern.cut('?').0 }
+
+pub fn Hierarchy.get(self, name: Str) -> read Area? {
+  claim if result is some(area) { area.name == name and @listed.has(area) }
+  claim every area in @listed {
+    if area.name == name { result == area }
+  }
+
+  @areas.get(name)
+}
 
 // Returns the area that lists this code, or else the matching code with the fewest ?s. The length
 // has to match, so that a code which has lost a leading zero isn't sent to the wrong area.
 pub fn Hierarchy.narrowest_for(self, code: Str) -> Str? {
+  claim (result is not none) == is_listed(@listed, code)
+  claim if result is some(name) {
+    is_best_match(@listed, name, code) and @get(name) is not none
+  }
+
+  claim never panics
+  claim terminates
+
   if not code.is_ascii() or code.has('?') { return none }
+  proof matches_are_indexed(@area_by_code, @listed, code)
   same_length = try @area_by_code.get(code.size)
-  for fixed in reverse 0..=code.size {
-    if same_length.get(code.first_bytes(fixed)) is some(area) { return area }
+  for fixed in reverse 0..code.size + 1 {
+    invariant every longer in fixed..code.size + 1 {
+      entry(@area_by_code, code.size, code.first_bytes(longer)) is none
+    }
+
+    if same_length.get(code.first_bytes(fixed)) is some(area) {
+      proof longest_is_best(@area_by_code, @listed, code, fixed, area)
+      return area
+    }
   }
 
   none
 }
 
+// `inner` is `outer`, or its parent is within `outer`.
+pub spec fn Hierarchy.is_within(self, inner: Str, outer: Str) -> Bool {
+  decreases @narrowest_first.size - rank(@narrowest_first, inner)
+
+  inner == outer or (@get(inner)?.parent is some(parent) and @is_within(parent, outer))
+}
+
 // An area serves its own codes, and those of all the areas inside it.
 pub fn Hierarchy.serves(self, area: Str, code: Str) -> Bool {
+  claim result == (@narrowest_for(code) is some(own) and @is_within(own, area))
+  claim never panics
+  claim terminates
+
   var name = @narrowest_for(code) else return false
-  while name != area { name = @areas[name].parent else return false }
+  spec start = name
+  while name != area {
+    invariant @areas.has(name) and @is_within(name, area) == @is_within(start, area)
+    decreases @narrowest_first.size - rank(@narrowest_first, name)
+
+    name = @areas[name].parent else return false
+  }
+
   true
 }

@@ -1,0 +1,154 @@
+// What a Hierarchy's indexes hold, and why searching them finds what staff listed.
+part of areas
+
+spec fn is_by_name(areas: Map<Text, Area>, list: [Area]) -> Bool {
+  (every area in list { areas.get(area.name) == area })
+    and every name, area in areas { area.name == name and list.has(area) }
+}
+
+internal spec fn rank(order: [Text], name: Str) -> Int {
+  order.find_where(other => other == name) else order.size
+}
+
+// Each area is there once, and comes before its parent. So no area is inside itself.
+spec fn is_narrowest_first(order: [Text], areas: Map<Text, Area>) -> Bool {
+  (every at, name in order { areas.has(name) and rank(order, name) == at })
+    and every name, area in areas {
+      rank(order, name) < order.size
+        and if area.parent is some(parent) { rank(order, name) < rank(order, parent) < order.size }
+    }
+}
+
+spec fn has_depth(areas: Map<Text, Area>, name: Str, steps: Int) -> Bool {
+  decreases steps
+
+  area = areas.get(name) else return false
+  parent = area.parent else return steps == 0
+  steps > 0 and has_depth(areas, parent, steps - 1)
+}
+
+proof fn has_one_depth(areas: Map<Text, Area>, name: Str, a: Int, b: Int) {
+  decreases a
+  claim if has_depth(areas, name, a) and has_depth(areas, name, b) { a == b }
+
+  if a > 0 and areas.get(name)?.parent is some(parent) {
+    has_one_depth(areas, parent, a - 1, b - 1)
+  }
+}
+
+proof fn deepest_first(depths: [(Text, Int)], areas: Map<Text, Area>) {
+  require depths.all_distinct(item => item.0)
+  require every item in depths { has_depth(areas, item.0, item.1) }
+  require every name, _ in areas {
+    any item in depths { item.0 == name }
+  }
+
+  require every later in 0..depths.size {
+    every earlier in 0..later { depths[earlier].1 >= depths[later].1 }
+  }
+
+  claim is_narrowest_first(depths.map(item => item.0), areas)
+
+  order = depths.map(item => item.0)
+  prove every at, name in order { areas.has(name) and rank(order, name) == at }
+  prove every name, _ in areas { rank(order, name) < order.size }
+  prove every name, area in areas {
+    if area.parent is some(parent) { rank(order, name) < rank(order, parent) < order.size }
+  } by {
+    if area.parent is some(parent) {
+      prove has_depth(areas, name, depths[rank(order, name)].1)
+      prove has_depth(areas, parent, depths[rank(order, name)].1 - 1)
+      prove areas.has(parent)
+      has_one_depth(areas, parent, depths[rank(order, name)].1 - 1, depths[rank(order, parent)].1)
+    }
+  }
+}
+
+spec fn entry(index: CodeIndex, size: Int, start: Str) -> Text? { (try index.get(size)).get(start) }
+
+spec fn is_well_formed(pattern: Str) -> Bool {
+  every at, c in pattern.bytes { c < 128 and (c == '?') == (at >= fixed_part(pattern).size) }
+}
+
+spec fn has_codes(index: CodeIndex, name: Str, codes: [Name]) -> Bool {
+  every code in codes {
+    is_well_formed(code) and entry(index, code.size, fixed_part(code)) == name
+  }
+}
+
+spec fn lists(list: [Area], name: Str, size: Int, start: Str) -> Bool {
+  any area in list {
+    area.name == name and any code in area.codes { code.size == size and fixed_part(code) == start }
+  }
+}
+
+spec fn has_only_listed(index: CodeIndex, list: [Area]) -> Bool {
+  every size: Int {
+    every start: Text {
+      if entry(index, size, start) is some(name) { lists(list, name, size, start) }
+    }
+  }
+}
+
+spec fn is_index_of(index: CodeIndex, list: [Area]) -> Bool {
+  has_only_listed(index, list) and every area in list { has_codes(index, area.name, area.codes) }
+}
+
+spec fn is_address(code: [u8]) -> Bool {
+  every c in code { c < 128 and c != '?' }
+}
+
+proof fn matches_by_start(pattern: Str, code: Str) {
+  require is_well_formed(pattern), is_address(code)
+  claim free_characters(pattern) == pattern.size - fixed_part(pattern).size
+  claim matches(pattern, code)
+    == (pattern.size == code.size
+      and code.first_bytes(fixed_part(pattern).size) == fixed_part(pattern))
+
+  size = fixed_part(pattern).size
+  prove fixed_part(pattern).bytes == pattern.bytes[..size]
+  prove free_characters(pattern.bytes[..size]) == 0
+  prove free_characters(pattern.bytes[size..]) == pattern.size - size
+  prove if size <= code.size { code.first_bytes(size).bytes == code.bytes[..size] }
+}
+
+proof fn matches_are_indexed(index: CodeIndex, list: [Area], code: Str) {
+  require is_index_of(index, list), is_address(code)
+  claim every area in list {
+    every pattern in area.codes {
+      if matches(pattern, code) {
+        entry(index, code.size, code.first_bytes(code.size - free_characters(pattern))) == area.name
+      }
+    }
+  } by {
+    matches_by_start(pattern, code)
+  }
+}
+
+proof fn longest_is_best(index: CodeIndex, list: [Area], code: Str, fixed: Int, name: Str) {
+  require is_index_of(index, list), is_address(code), 0 <= fixed <= code.size
+  require entry(index, code.size, code.first_bytes(fixed)) == name
+  require every longer in fixed + 1..code.size + 1 {
+    entry(index, code.size, code.first_bytes(longer)) is none
+  }
+
+  claim is_best_match(list, name, code)
+
+  prove others_need_more(list, name, code, code.size - fixed) by {
+    matches_are_indexed(index, list, code)
+  }
+
+  start = code.first_bytes(fixed)
+  prove start.size == fixed
+  prove lists(list, name, code.size, start)
+  if list.first_where(
+    area => area.name == name
+      and area.codes.any(pattern => pattern.size == code.size and fixed_part(pattern) == start)
+  ) is some(owner) {
+    if owner.codes.first_where(
+      pattern => pattern.size == code.size and fixed_part(pattern) == start
+    ) is some(best) {
+      matches_by_start(best, code)
+    }
+  }
+}
