@@ -3,7 +3,7 @@ import ./amendment { amend }
 import ./generated { Case, random_case }
 import ./mailing { Letter, Tray }
 import ./plain { areas_serving, level_for, rate_for }
-import ./tariff { Money, Tariff, Terms }
+import ./tariff { Money, Rate, Tariff, Terms }
 
 fn amended_trays(case: Case) -> List<Tray> {
   amend(Tariff(case.terms), case.trays, case.changes).trays
@@ -104,4 +104,18 @@ test "an amended mailing is left alone when it's amended again with no changes" 
   case = random_case(seed)
   trays = amended_trays(case)
   expect amend(Tariff(case.terms), trays, []).trays == trays
+}
+
+test "each letter is counted on the line for its level and weight step" (seed: u64) {
+  case = random_case(seed)
+  amendment = amend(Tariff(case.terms), case.trays, case.changes)
+  var expected = Map<Rate, Int>()
+  for tray in amendment.trays {
+    for letter in tray.letters {
+      expected.increment(rate_for(case.terms, tray.area, letter.weight))
+    }
+  }
+
+  expect amendment.amended.lines.size == expected.size
+  expect Map.of(amendment.amended.lines, line => (line.rate, line.letters)) == expected
 }

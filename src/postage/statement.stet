@@ -21,22 +21,46 @@ pub PostageTooLarge is Shown {
   fn text(self) -> LogLine { "the postage is too large to add up" }
 }
 
-pub spec fn price_paid(tariff: Tariff, tray: Tray, letter: Letter) -> Int {
-  if tariff.rate_of(tray.area, letter.weight) is some(rate) { rate.price.units } else { 0 }
+pub spec fn has_rates(tariff: Tariff, tray: Tray) -> Bool {
+  every letter in tray.letters { tariff.rate_of(tray.area, letter.weight) is not none }
 }
 
+// This is only meaningful for a tray that `has_rates`.
 pub spec fn tray_postage(tariff: Tariff, tray: Tray) -> Int {
-  tray.letters.sum(letter => price_paid(tariff, tray, letter))
+  claim result >= 0
+
+  tray.letters.sum(letter => tariff.rate_of(tray.area, letter.weight)?.price.units else 0)
 }
 
+pub spec fn total_postage(tariff: Tariff, trays: [Tray]) -> Int {
+  trays.sum(tray => tray_postage(tariff, tray))
+}
+
+pub spec fn letters_at(tariff: Tariff, tray: Tray, rate: Rate) -> Int {
+  tray.letters.count(letter => tariff.rate_of(tray.area, letter.weight) == rate)
+}
+
+pub spec fn letters_charged(lines: [Line], rate: Rate) -> Int {
+  lines.sum(line => if line.rate == rate { line.letters } else { 0 })
+}
+
+// No line is empty, and no rate has two.
 pub spec fn adds_up(lines: [Line], total: Money) -> Bool {
-  lines.sum(line => line.amount.units) == total.units
-    and every line in lines { line.amount.units == line.letters * line.rate.price.units }
+  lines.all_distinct(line => line.rate)
+    and lines.sum(line => line.amount.units) == total.units
+    and every line in lines {
+      line.letters > 0 and line.amount.units == line.letters * line.rate.price.units
+    }
 }
 
-// Each letter is charged once at its tray's rate, and the total is rounded once, with halves up.
+// Each letter has a rate, and is charged once, on the line that names its level, its weight step
+// and its price. The total is rounded once, with halves up.
 pub spec fn is_statement_of(statement: Statement, tariff: Tariff, trays: [Tray]) -> Bool {
-  statement.total.units == trays.sum(tray => tray_postage(tariff, tray))
+  (every tray in trays { has_rates(tariff, tray) })
+    and (every rate: Rate {
+      letters_charged(statement.lines, rate) == trays.sum(tray => letters_at(tariff, tray, rate))
+    })
+    and statement.total.units == total_postage(tariff, trays)
     and statement.lines.sum(line => line.letters) == trays.sum(tray => tray.letters.size)
     and adds_up(statement.lines, statement.total)
     and -50 < statement.postage.units * 100 - statement.total.units <= 50
@@ -50,14 +74,19 @@ pub spec fn settles(settlement: Settlement, paid: Payment, owed: Payment) -> Boo
   }
 }
 
-// The trays must have passed `mailing.check_trays`.
 internal fn statement_of(tariff: Tariff, trays: [Tray]) -> Statement {
+  proved require every tray in trays { has_rates(tariff, tray) }
+  claim succeeds == (total_postage(tariff, trays) <= Int.max_value())
   claim if succeeds { is_statement_of(result, tariff, trays) }
 
   var lines = List<Line>(), total: Money = 0
   for done, tray in trays {
     invariant total >= 0 and adds_up(lines, total)
-    invariant total.units == trays[..done].sum(each_tray => tray_postage(tariff, each_tray))
+    invariant total.units == total_postage(tariff, trays[..done])
+    invariant every rate: Rate {
+      letters_charged(lines, rate) == trays[..done].sum(other => letters_at(tariff, other, rate))
+    }
+
     invariant lines.sum(line => line.letters) == trays[..done].sum(other => other.letters.size)
 
     charge_tray(tariff, tray, edit lines, edit total)
@@ -74,7 +103,15 @@ internal fn statement_of(tariff: Tariff, trays: [Tray]) -> Statement {
 }
 
 fn charge_tray(tariff: Tariff, tray: Tray, edit lines: List<Line>, edit total: Money) {
-  proved require total >= 0 and adds_up(lines, total)
+  proved require total >= 0 and adds_up(lines, total) and has_rates(tariff, tray)
+  claim succeeds == ((old total).units + tray_postage(tariff, tray) <= Int.max_value())
+  claim if succeeds {
+    every rate: Rate {
+      letters_charged(lines, rate)
+        == letters_charged(old lines, rate) + letters_at(tariff, tray, rate)
+    }
+  }
+
   claim if succeeds {
     total >= 0
       and adds_up(lines, total)
@@ -83,7 +120,14 @@ fn charge_tray(tariff: Tariff, tray: Tray, edit lines: List<Line>, edit total: M
         == (old lines).sum(line => line.letters) + tray.letters.size
   }
 
-  for letter in tray.letters {
+  for done, letter in tray.letters {
+    invariant every other: Rate {
+      letters_charged(lines, other)
+        == letters_charged(old lines, other) + tray.letters[..done].count(
+          charged => tariff.rate_of(tray.area, charged.weight) == other
+        )
+    }
+
     rate = tariff.rate_of(tray.area, letter.weight) else panic("a checked letter has a rate")
     total = total.checked_add(rate.price) else fail PostageTooLarge {}
     if lines.find_where(line => line.rate == rate) is some(at) {

@@ -59,8 +59,27 @@ pub type Tariff {
   pub readonly levels: List<Level>,
   pub readonly hierarchy: Hierarchy,
 }
+  claim every at in 1..@weight_steps.size { @weight_steps[at - 1] < @weight_steps[at] }
+  claim @levels.all_distinct(level => level.name)
+  claim every level in @levels { level.prices.size == @weight_steps.size }
+  claim every area in @hierarchy.listed { has_level(@levels, area) }
+
+// The area's level is listed, and takes even one letter if there's no broader area.
+pub spec fn has_level(levels: [Level], area: Area) -> Bool {
+  any level in levels {
+    level.name == area.level and (area.parent is not none or level.minimum == 1)
+  }
+}
 
 pub fn Tariff.new(terms: Terms) -> Tariff {
+  claim if succeeds {
+    result.capacity == terms.tray
+      and result.page_weight == terms.page_weight
+      and result.weight_steps == terms.weight_steps
+      and result.levels == terms.levels
+      and result.hierarchy.listed == terms.areas
+  }
+
   steps = terms.weight_steps
   if steps.is_empty() { fail TariffProblem.bad_weight_steps }
   for at in 1..steps.size {
@@ -68,13 +87,19 @@ pub fn Tariff.new(terms: Terms) -> Tariff {
   }
 
   var minimums = Map<Text, Count>()
-  for level in terms.levels {
+  for done, level in terms.levels {
+    invariant every name, least in minimums {
+      any known in terms.levels[..done] { known.name == name and known.minimum == least }
+    }
+
     if minimums.has(level.name) { fail TariffProblem.repeated_level(level.name) }
     if level.prices.size != steps.size { fail TariffProblem.wrong_price_count(level.name) }
     minimums[level.name] = level.minimum
   }
 
-  for area in terms.areas {
+  for done, area in terms.areas {
+    invariant every checked in terms.areas[..done] { has_level(terms.levels, checked) }
+
     minimum = minimums.get(area.level) else fail TariffProblem.unknown_level(area.name, area.level)
 
     // Otherwise a group could be too small for every tray that serves it.
@@ -92,6 +117,13 @@ pub fn Tariff.new(terms: Terms) -> Tariff {
 
 // Returns the sort level of a tray with this label, or none if there's no such area.
 pub fn Tariff.level_of(self, area: Str) -> read Level? {
+  claim (result is not none) == any listed in @hierarchy.listed { listed.name == area }
+  claim every listed in @hierarchy.listed {
+    every level in @levels {
+      if listed.name == area and level.name == listed.level { result == level }
+    }
+  }
+
   name = (try @hierarchy.get(area)).level
   @levels.first_where(level => level.name == name)
 }
@@ -116,6 +148,22 @@ pub fn Tariff.allows(self, weight: Weight) -> Bool {
 
 // Returns what a letter of this weight pays in a tray with this label.
 pub fn Tariff.rate_of(self, area: Str, weight: Weight) -> Rate? {
+  claim (result is not none) == (@level_of(area) is not none and @step_of(weight) is not none)
+  claim if result is some(rate)
+      and @level_of(area) is some(level)
+      and @step_of(weight) is some(step) {
+    rate.level == level.name
+      and rate.up_to == @weight_steps[step]
+      and rate.price == level.prices[step]
+  }
+
+  // A letter never pays for too little weight, or for a heavier step than it needs.
+  claim if result is some(rate) {
+    weight <= rate.up_to and not any limit in @weight_steps { weight <= limit < rate.up_to }
+  }
+
+  claim never panics
+
   level = try @level_of(area)
   step = try @step_of(weight)
   Rate { level: level.name, up_to: @weight_steps[step], price: level.prices[step] }
