@@ -1,10 +1,14 @@
 // The library's entry point. `amend` takes a paid mailing and its changes, and returns the
 // instructions for repacking it, the amended statement and the balance or refund.
-import ./changes { Change, apply_changes, net_changes }
+import ./changes { Change, apply_changes, can_be_made, net_changes }
 import ./instructions { Instruction, change_instructions, packing_instructions }
-import ./mailing { Letter, Tray, check_trays, is_mailable, letters_in }
+import ./mailing {
+  Letter, Tray, check_trays, counts_every_letter, is_mailable, letter_count, letters_in,
+}
 import ./repack { repack }
-import ./statement { Settlement, Statement, is_statement_of, settle, settles, statement_of }
+import ./statement {
+  Settlement, Statement, can_total, total_fits, is_statement_of, settle, settles, statement_of,
+}
 import ./tariff { Tariff }
 
 pub data Amendment {
@@ -50,6 +54,10 @@ spec fn is_repacking(tariff: Tariff, original: [Tray], edited: [Tray], repacked:
 
 // Fails if the trays already break a postal rule, or if any of the changes can't be made.
 pub fn amend(tariff: Tariff, trays: [Tray], changes: [Change]) -> Amendment {
+  spec is_valid = is_mailable(tariff, trays) and can_be_made(tariff, trays, changes)
+
+  claim if succeeds { is_valid }
+  claim if is_valid and can_total(tariff, letter_count(trays)) { succeeds }
   claim if succeeds {
     apply_changes(tariff, trays, changes) returns edited
       and is_repacking(tariff, trays, edited, result.trays)
@@ -68,6 +76,16 @@ pub fn amend(tariff: Tariff, trays: [Tray], changes: [Change]) -> Amendment {
 
   instructions =
     change_instructions(trays, net_changes(changes)) + packing_instructions(edited, repacked)
+  proof {
+    prove every at, tray in edited { tray.letters.size <= trays[at].letters.size }
+    prove letter_count(edited) <= letter_count(trays)
+    counts_every_letter(edited)
+    counts_every_letter(repacked)
+    permutation_size(repacked.flat_map(tray => tray.letters), edited.flat_map(tray => tray.letters))
+    total_fits(tariff, trays, letter_count(trays))
+    total_fits(tariff, repacked, letter_count(trays))
+  }
+
   paid = statement_of(tariff, trays)
   amended = statement_of(tariff, repacked)
   settlement = settle(paid.postage, amended.postage)

@@ -1,13 +1,13 @@
 // Withdraws, readdresses and adds pages to letters, leaving each in the tray where it was.
-import ./areas { Name }
-import ./mailing { Letter, Tray }
+import ./areas { Name, is_listed }
+import ./mailing { Letter, Tray, can_deliver }
 import ./tariff { Count, Mass, Tariff }
 
 pub type Action = withdraw | readdress(postal_code: Name) | add_pages(Count)
 pub data Change { letter: Name, action: Action }
 
-// What all of one letter's changes come to.
-internal data NetChange { is_withdrawn: Bool = false, postal_code: Name? = none, pages: Int = 0 }
+// What all of one letter's changes come to. No list of changes can overflow its pages.
+internal data NetChange { is_withdrawn: Bool = false, postal_code: Name? = none, pages: i128 = 0 }
 
 pub type ChangeProblem =
   | unknown_letter(letter: Text)
@@ -32,6 +32,8 @@ pub spec fn is_withdrawn(changes: [Change], id: Str) -> Bool {
 }
 
 pub spec fn pages_added(changes: [Change], id: Str) -> Int {
+  claim result >= 0
+
   changes.sum(change => if change.letter == id and change.action is :add_pages(n) { n } else { 0 })
 }
 
@@ -67,6 +69,35 @@ pub spec fn is_edited(tariff: Tariff, changes: [Change], before: Tray, after: Tr
     and are_edited(tariff, changes, before.letters, after.letters)
 }
 
+pub spec fn none_follows_a_withdrawal(changes: [Change]) -> Bool {
+  every at, change in changes {
+    change.action is :withdraw or not is_withdrawn(changes[..at], change.letter)
+  }
+}
+
+pub spec fn has_letter(trays: [Tray], id: Str) -> Bool {
+  any tray in trays {
+    any letter in tray.letters { letter.id == id }
+  }
+}
+
+// The letter is withdrawn, or else ends up with an area, a weight step and room in an empty tray.
+pub spec fn can_be_changed(tariff: Tariff, changes: [Change], letter: Letter) -> Bool {
+  units = letter.weight.units + pages_added(changes, letter.id) * tariff.page_weight.units
+  is_withdrawn(changes, letter.id)
+    or (is_listed(tariff.hierarchy.listed, last_address(changes, letter.id) else letter.postal_code)
+      and units <= tariff.capacity.weight.units
+      and any limit in tariff.weight_steps { units <= limit.units })
+}
+
+pub spec fn can_be_made(tariff: Tariff, trays: [Tray], changes: [Change]) -> Bool {
+  none_follows_a_withdrawal(changes)
+    and (every change in changes { has_letter(trays, change.letter) })
+    and every tray in trays {
+      every letter in tray.letters { can_be_changed(tariff, changes, letter) }
+    }
+}
+
 spec fn sums_up(net: Map<Text, NetChange>, changes: [Change]) -> Bool {
   every id: Text {
     change = net.get(id) else NetChange {}
@@ -78,11 +109,17 @@ spec fn sums_up(net: Map<Text, NetChange>, changes: [Change]) -> Bool {
 
 // Returns the net change to each letter that the changes name.
 internal fn net_changes(changes: [Change]) -> Map<Text, NetChange> {
-  claim if succeeds { sums_up(result, changes) }
+  claim succeeds == none_follows_a_withdrawal(changes)
+  claim if succeeds {
+    sums_up(result, changes) and every change in changes { result.has(change.letter) }
+  }
+
+  claim never panics
 
   var by_letter = Map<Text, NetChange>()
   for done, change in changes {
     invariant sums_up(by_letter, changes[..done])
+    invariant every _, so_far in by_letter { so_far.pages <= done * Int.max_value() }
 
     edit net = by_letter.get_or_insert(change.letter, NetChange {})
 
@@ -94,8 +131,7 @@ internal fn net_changes(changes: [Change]) -> Map<Text, NetChange> {
     match change.action {
       :withdraw => net.is_withdrawn = true
       :readdress(postal_code) => net.postal_code = postal_code
-      :add_pages(pages) =>
-        net.pages = net.pages.checked_add(pages) else fail ChangeProblem.too_heavy(change.letter)
+      :add_pages(pages) => net.pages += pages
     }
   }
 
@@ -104,19 +140,16 @@ internal fn net_changes(changes: [Change]) -> Map<Text, NetChange> {
 
 // The trays that are returned may be too small or too heavy, or hold letters that they don't serve.
 internal fn apply_changes(tariff: Tariff, trays: [Tray], changes: [Change]) -> List<Tray> {
+  proved require every tray in trays { can_deliver(tariff, tray) }
+  claim succeeds == can_be_made(tariff, trays, changes)
+  claim never panics
   claim if succeeds {
     result.size == trays.size
       and every at, tray in trays { is_edited(tariff, changes, tray, result[at]) }
   }
 
   net = net_changes(changes)
-  var found = Set<Text>()
-  for tray in trays {
-    for letter in tray.letters {
-      if net.has(letter.id) { found.add(letter.id) }
-    }
-  }
-
+  found = changed_letters(trays, net)
   if changes.first_where(change => not found.has(change.letter)) is some(change) {
     fail ChangeProblem.unknown_letter(change.letter)
   }
@@ -125,13 +158,31 @@ internal fn apply_changes(tariff: Tariff, trays: [Tray], changes: [Change]) -> L
   trays.map(tray => edited_tray(tariff, tray, net, listed))
 }
 
+fn changed_letters(trays: [Tray], net: Map<Text, NetChange>) -> Set<Text> {
+  claim every id: Text { result.has(id) == (net.has(id) and has_letter(trays, id)) }
+
+  var found = Set<Text>()
+  for done, tray in trays {
+    invariant every id: Text {
+      found.has(id) == (net.has(id) and has_letter(trays[..done], id))
+    }
+
+    for letter in tray.letters {
+      if net.has(letter.id) { found.add(letter.id) }
+    }
+  }
+
+  found
+}
+
 fn edited_tray(
   tariff: Tariff,
   tray: Tray,
   net: Map<Text, NetChange>,
   changes: ProofOnly<[Change]>,
 ) -> Tray {
-  proved require sums_up(net, changes)
+  proved require sums_up(net, changes) and can_deliver(tariff, tray)
+  claim succeeds == every letter in tray.letters { can_be_changed(tariff, changes, letter) }
   claim if succeeds { is_edited(tariff, changes, tray, result) }
 
   var letters = List<Letter>()
@@ -153,7 +204,8 @@ fn updated(tariff: Tariff, letter: Letter, change: NetChange) -> Letter {
     fail ChangeProblem.unknown_postal_code(letter.id, postal_code)
   }
 
-  units = Int.of(i128(change.pages) * tariff.page_weight.units + letter.weight.units)
+  pages = Int.of(change.pages) else fail ChangeProblem.too_heavy(letter.id)
+  units = Int.of(i128(pages) * tariff.page_weight.units + letter.weight.units)
     else fail ChangeProblem.too_heavy(letter.id)
   weight = Mass.units(units)
   if not tariff.allows(weight) { fail ChangeProblem.too_heavy(letter.id) }

@@ -21,6 +21,8 @@ test "pages add up, and the last address counts" {
 
 test "a withdrawal cancels earlier changes, but can't be followed by one" {
   expect after([add_pages("A1", 99), withdraw("A1")]) == [letter("A2", "20001", 20)]
+  expect after([add_pages("A1", Int.max_value()), add_pages("A1", 1), withdraw("A1")])
+    == [letter("A2", "20001", 20)]
   expect after([
     withdraw("A1"),
     each(add_pages("A1", 1), readdress("A1", "22201")),

@@ -28,7 +28,9 @@ internal fn change_instructions(trays: [Tray], net: Map<Text, NetChange>) -> Lis
 
       // Even with the same postal code, the street may be new.
       if change.postal_code is some(code) { steps.push(:readdress(tray.id, letter.id, code)) }
-      if change.pages > 0 { steps.push(:add_pages(tray.id, letter.id, change.pages)) }
+      if change.pages > 0 {
+        steps.push(:add_pages(tray.id, letter.id, Int(change.pages)))
+      }
     }
   }
 

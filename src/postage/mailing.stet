@@ -67,6 +67,14 @@ pub spec fn is_mailable(tariff: Tariff, trays: [Tray]) -> Bool {
     and every tray in trays { is_sound(tariff, tray) }
 }
 
+pub spec fn letter_count(trays: [Tray]) -> Int { trays.sum(tray => tray.letters.size) }
+
+internal proof fn counts_every_letter(trays: [Tray]) {
+  claim letter_count(trays) == trays.flat_map(tray => tray.letters).size
+
+  if trays.size > 0 { counts_every_letter(trays[..trays.size - 1]) }
+}
+
 pub fn letters_in(trays: [Tray]) -> List<Letter> { trays.flat_map(tray => tray.letters) }
 
 // Fails with the first rule that the trays break.

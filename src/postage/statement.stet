@@ -1,5 +1,5 @@
 // The postage statement for a list of trays, and what's owed when one statement replaces another.
-import ./mailing { Letter, Tray }
+import ./mailing { Tray, letter_count }
 import ./tariff { Money, Rate, Tariff }
 
 // Money that can change hands, unlike a price, which may have a fraction of a cent.
@@ -61,7 +61,7 @@ pub spec fn is_statement_of(statement: Statement, tariff: Tariff, trays: [Tray])
       letters_charged(statement.lines, rate) == trays.sum(tray => letters_at(tariff, tray, rate))
     })
     and statement.total.units == total_postage(tariff, trays)
-    and statement.lines.sum(line => line.letters) == trays.sum(tray => tray.letters.size)
+    and statement.lines.sum(line => line.letters) == letter_count(trays)
     and adds_up(statement.lines, statement.total)
     and -50 < statement.postage.units * 100 - statement.total.units <= 50
 }
@@ -72,6 +72,32 @@ pub spec fn settles(settlement: Settlement, paid: Payment, owed: Payment) -> Boo
     :refund(amount) => amount > 0 and paid.units - amount.units == owed.units
     :nothing_due => paid == owed
   }
+}
+
+// This many letters cost no more than Money can hold, which is over 900 trillion, at any price.
+pub spec fn can_total(tariff: Tariff, letters: Int) -> Bool {
+  every level in tariff.levels {
+    every price in level.prices { letters * price.units <= Int.max_value() }
+  }
+}
+
+internal proof fn total_fits(tariff: Tariff, trays: [Tray], letters: Int) {
+  require letter_count(trays) <= letters
+  claim if can_total(tariff, letters) { total_postage(tariff, trays) <= Int.max_value() }
+
+  if not can_total(tariff, letters) { return }
+  dearest = Int.max_value() / max(letters, 1)
+  prove every level in tariff.levels {
+    every price in level.prices { price.units <= dearest }
+  }
+
+  prove every tray in trays { tray_postage(tariff, tray) <= tray.letters.size * dearest } by {
+    prove every letter in tray.letters {
+      (tariff.rate_of(tray.area, letter.weight)?.price.units else 0) <= dearest
+    }
+  }
+
+  prove total_postage(tariff, trays) <= letter_count(trays) * dearest
 }
 
 internal fn statement_of(tariff: Tariff, trays: [Tray]) -> Statement {
