@@ -47,4 +47,6 @@ Money and files:
   difference between the rounded totals, so several amendments in a row don't drift.
 - Ids, names and postal codes are compared exactly, apart from spaces around a CSV cell. Postal codes
   are ASCII, and 20001-1234 is served only if an area lists a code of that length.
+- An instruction puts quotes around a name that has a space, a comma or a quote in it, and doubles
+  any quote. A control character is printed as U+FFFD.
 - `--save` refuses to replace an input file.

@@ -30,17 +30,27 @@ fn instruction_list(steps: [Instruction]) -> Text {
 
 fn sentence(step: Instruction) -> Text {
   match step {
-    :withdraw(tray, letter) => "In tray {tray}, withdraw {letter}."
-    :readdress(tray, letter, code) => "In tray {tray}, readdress {letter} to {code}."
+    :withdraw(tray, letter) => "In tray {named(tray)}, withdraw {named(letter)}."
+    :readdress(tray, letter, code) =>
+      "In tray {named(tray)}, readdress {named(letter)} to {named(code)}."
     :add_pages(tray, letter, pages) =>
-      "In tray {tray}, add {pages.with_noun("page", "pages")} to {letter}."
-    :start_tray(tray, area) => "Start tray {tray}, labeled {area}."
-    :move(from, to, letters) => "From tray {from} to tray {to}, move {letters.join(", ")}."
+      "In tray {named(tray)}, add {pages.with_noun("page", "pages")} to {named(letter)}."
+    :start_tray(tray, area) => "Start tray {named(tray)}, labeled {named(area)}."
+    :move(from, to, letters) => "{route(from, to)}, move {letters.map(id => named(id)).join(", ")}."
     :move_rest(from, to, count) =>
-      "From tray {from} to tray {to}, move the remaining {count.with_noun("letter", "letters")}."
-    :relabel(tray, old_area, new_area) => "Relabel tray {tray} from {old_area} to {new_area}."
-    :retire(tray) => "Remove the empty tray {tray}."
+      "{route(from, to)}, move the remaining {count.with_noun("letter", "letters")}."
+    :relabel(tray, old_area, new_area) =>
+      "Relabel tray {named(tray)} from {named(old_area)} to {named(new_area)}."
+    :retire(tray) => "Remove the empty tray {named(tray)}."
   }
+}
+
+fn route(from: Str, to: Str) -> Text { "From tray {named(from)} to tray {named(to)}" }
+
+// Without its quotes, the one letter "Lee, Ann" would read as two.
+fn named(name: Str) -> Text {
+  if not name.bytes.any(c => c is ' ' | ',' | '"') { return name }
+  "\"{name.replace(`"`, `""`)}\""
 }
 
 fn statement_table(statement: Statement) -> Text {
