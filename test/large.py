@@ -1,7 +1,7 @@
 #!/usr/bin/env python3
 # Runs the built program on mailings of a real size, and checks the trays that it saves and the
-# postage that it prints. Pass a number of letters to try another size.
-import collections, csv, json, os, random, subprocess, sys, time
+# instructions and postage that it prints. Pass a number of letters to try another size.
+import collections, csv, json, os, random, re, subprocess, sys, time
 
 LETTERS = int(sys.argv[1]) if len(sys.argv) > 1 else 200_000
 MINIMUM, CAPACITY, TRAY_GRAMS, PAGE_GRAMS = 150, 400, 9000, 5
@@ -49,6 +49,55 @@ def postage(rows):
     return f"{cents // 100:,}.{cents % 100:02}"
 
 
+# Carries out the printed sentences, and returns the rows of the trays that result.
+def follow(before, report):
+    labels = {row[0]: row[1] for row in before}
+    held = {tray: {} for tray in labels}
+    for tray, _, letter, code, grams in before:
+        held[tray][letter] = [code, grams]
+
+    for sentence in re.findall(r"^\d+\. (.*)\.$", report, re.MULTILINE):
+        match sentence.replace(",", "").split():
+            case ["In", "tray", tray, "withdraw", letter]:
+                del held[tray][letter]
+            case ["In", "tray", tray, "readdress", letter, "to", code]:
+                held[tray][letter][0] = code
+            case ["In", "tray", tray, "add", pages, "page" | "pages", "to", letter]:
+                held[tray][letter][1] += int(pages) * PAGE_GRAMS
+            case ["Start", "tray", tray, "labeled", area]:
+                assert tray not in held
+                labels[tray], held[tray] = area, {}
+            case ["From", "tray", source, "to", "tray", to, "move", "the", "remaining", count, _]:
+                assert len(held[source]) == int(count)
+                held[to].update(held[source])
+                held[source] = {}
+            case ["From", "tray", source, "to", "tray", to, "move", *letters]:
+                held[to].update({letter: held[source].pop(letter) for letter in letters})
+            case ["Relabel", "tray", tray, "from", old_area, "to", new_area]:
+                assert labels[tray] == old_area
+                labels[tray] = new_area
+            case ["Remove", "the", "empty", "tray", tray]:
+                assert not held[tray]
+                del held[tray]
+            case _:
+                raise AssertionError(sentence)
+
+    assert all(held.values())
+    return {(tray, labels[tray], letter, code, grams)
+            for tray, letters in held.items() for letter, (code, grams) in letters.items()}
+
+
+def check_lines(rows, report):
+    counts = collections.Counter((level_of(area), sum(grams > step for step in STEPS))
+                                 for _, area, _, _, grams in rows)
+    expected = [[level, str(STEPS[step]), f"{count:,}", f"{mills / 1000:.4f}",
+                 f"{count * mills / 1000:,.4f}"]
+                for level, prices in MILLS.items() for step, mills in enumerate(prices)
+                if (count := counts[level, step])]
+    table = report.split("\n\n")[1].splitlines()
+    assert [line.split() for line in table[2:-1]] == expected
+
+
 def check(before, changes, after, report):
     letters = {letter: (code, grams) for _, _, letter, code, grams in before}
     for letter, change, detail in changes:
@@ -71,7 +120,11 @@ def check(before, changes, after, report):
     changed = {letter for letter, _, _ in changes}
     touched = {row[0] for row in before if row[2] in changed}
     assert all(row[0] in touched or row[:2] in trays for row in before)
+    labels = {letter: area for _, area, letter, _, _ in after}
+    assert all(tray in touched or labels[letter] == area for tray, area, letter, _, _ in before)
 
+    assert follow(before, report) == set(after)
+    check_lines(after, report)
     amended, paid = (line.split()[-1] for line in report.splitlines()[-3:-1])
     assert (amended, paid) == (postage(after), postage(before))
 
