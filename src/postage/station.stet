@@ -1,5 +1,8 @@
 // Decides which letters can travel in trays labeled with one area.
-import ./load { Load }
+part proofs/station
+
+import ./load { Load, Piece, one_more }
+import ./areas { Name }
 import ./tariff { Capacity, Count, Mass }
 
 internal data Station {
@@ -9,18 +12,84 @@ internal data Station {
   waiting: List<Load> = [],   // Undersized groups and single letters, which need a place.
 }
 
+// How many times a piece is in these loads.
+internal spec fn copies(loads: [Load], piece: Piece) -> Int {
+  claim result >= 0
+
+  loads.sum(load => load.pieces.count_of(piece))
+}
+
+// How many of these loads are in this tray.
+internal spec fn users(loads: [Load], tray: Name) -> Int { loads.count(load => load.tray == tray) }
+
+internal spec fn Station.is_valid(self) -> Bool {
+  (every load in @standing { load.capacity == @capacity and load.pieces.size >= @minimum })
+    and all_have(@waiting, @capacity)
+}
+
+// Pieces and trays went only from the other loads to the standing ones. No piece was lost or
+// repeated, and no tray is used more often than it was.
+internal spec fn is_progress(
+  after: Station,
+  others: [Load],
+  before: Station,
+  old_others: [Load],
+) -> Bool {
+  after.is_valid()
+    and after.minimum == before.minimum
+    and after.capacity == before.capacity
+    and all_have(others, before.capacity)
+    and (every piece: Piece {
+      gained = copies(after.standing, piece) - copies(before.standing, piece)
+      gained >= 0 and copies(others, piece) + gained == copies(old_others, piece)
+    })
+    and every tray: Name {
+      gained = users(after.standing, tray) - users(before.standing, tray)
+      gained >= 0 and users(others, tray) + gained <= users(old_others, tray)
+    }
+}
+
+internal spec fn all_have(loads: [Load], capacity: Capacity) -> Bool {
+  every load in loads { load.capacity == capacity }
+}
+
 // Places the waiting groups, largest first, and returns what has to go to a broader area.
 internal fn Station.place_waiting(edit self) -> List<Load> {
+  proved require @is_valid()
+  claim is_progress(self, result, old self, old @waiting)
+  claim if @minimum == 1 { result.is_empty() }
+  claim never panics
+  claim terminates
+
   trays_needed = @fewest_trays()
   var groups = replace(edit @waiting, [])
   groups.sort_by(group => (-group.size(), group.weight()))
-  var queue = Deque<Load>(), unplaced = List<Load>()
-  for group in take groups { queue.push_back(group) }
+  prove is_progress(self, groups, old self, old @waiting)
+  unplaced = @place_whole(Deque.of(groups), trays_needed)
+
+  // A group is split up only as a last resort, since that's the most work for staff.
+  @split_up(unplaced)
+}
+
+// Returns the groups that can neither make a tray nor be merged into one.
+fn Station.place_whole(edit self, take queue: Deque<Load>, trays_needed: i128) -> List<Load> {
+  proved require @is_valid() and all_have(queue.items(), @capacity)
+  claim is_progress(self, result, old self, (old queue).items())
+  claim if @minimum == 1 { result.is_empty() }
+  claim never panics
+  claim terminates
 
   // If the lightest single letter can't start a tray, the rest can't, so they needn't all try.
-  var may_start_trays = true
-  while queue.pop_front() is some(next) {
-    var group = next
+  var may_start_trays = true, unplaced = List<Load>()
+  while not queue.is_empty() {
+    invariant is_progress(self, unplaced + queue.items(), old self, (old queue).items())
+    invariant if @minimum == 1 { may_start_trays and unplaced.is_empty() }
+    decreases queue.size
+
+    spec queued = queue.items()
+    var group = queue.pop_front() else panic("the queue isn't empty")
+    prove queued == [group] + queue.items()
+    prove is_progress(self, unplaced + [group] + queue.items(), old self, (old queue).items())
     if group.is_empty() { continue }
 
     // Trays that are sure to be needed are started first, while there are letters to fill them.
@@ -34,27 +103,79 @@ internal fn Station.place_waiting(edit self) -> List<Load> {
     if not @merge_whole(edit group) { unplaced.push(group) }
   }
 
-  // A group is split up only as a last resort, since that's the most work for staff.
-  for edit group in unplaced {
-    for edit tray in @standing { tray.fill_from(edit group) }
+  unplaced
+}
+
+// Fills the standing trays' spare room from the groups, and returns what's left of those.
+fn Station.split_up(edit self, take groups: List<Load>) -> List<Load> {
+  proved require @is_valid() and all_have(groups, @capacity)
+  claim is_progress(self, result, old self, old groups) and result.size <= (old groups).size
+  claim never panics
+  claim terminates
+
+  var left = List<Load>()
+  for done, next in take groups {
+    invariant is_progress(self, left, old self, (old groups)[..done]) and left.size <= done
+
+    var group = next
+    @spread(edit group)
+    if not group.is_empty() { left.push(group) }
   }
 
-  unplaced.retain(group => not group.is_empty())
-  unplaced
+  left
+}
+
+fn Station.spread(edit self, edit group: Load) {
+  proved require @is_valid() and group.capacity == @capacity
+  claim is_progress(self, [group], old self, [old group])
+
+  for at in 0..@standing.size {
+    invariant is_progress(self, [group], old self, [old group])
+      and @standing.size == old @standing.size
+
+    @standing[at].fill_from(edit group)
+  }
 }
 
 // No fewer trays than this could hold all the letters that are here.
 fn Station.fewest_trays(self) -> i128 {
-  letters = @standing.sum(load => load.size()) + @waiting.sum(load => load.size())
-  var weight: i128 = 0
-  for load in @standing { weight += load.weight().units }
-  for load in @waiting { weight += load.weight().units }
-  per_tray = @capacity.weight.units
-  max(i128(letters.ceil_div(@capacity.letters)), (weight + per_tray - 1) / per_tray)
+  claim never panics
+
+  (standing_letters, standing_weight) = totals(@standing)
+  (waiting_letters, waiting_weight) = totals(@waiting)
+  max(
+    (standing_letters + waiting_letters + @capacity.letters - 1) / @capacity.letters,
+    (standing_weight + waiting_weight + @capacity.weight.units - 1) / @capacity.weight.units,
+  )
+}
+
+// Returns the number of letters in the loads, and their weight in Mass's units.
+fn totals(loads: [Load]) -> (i128, i128) {
+  claim 0 <= result.0 <= loads.size * Int.max_value()
+    and 0 <= result.1 <= loads.size * Int.max_value()
+
+  var letters: i128 = 0, weight: i128 = 0
+  for done, load in loads {
+    invariant 0 <= letters <= done * Int.max_value() and 0 <= weight <= done * Int.max_value()
+
+    letters += load.size()
+    weight += load.weight().units
+  }
+
+  (letters, weight)
 }
 
 // Empties the group into one standing tray, or returns false if none has room for all of it.
 fn Station.merge_whole(edit self, edit group: Load) -> Bool {
+  proved require @is_valid()
+  claim if result {
+    is_progress(self, [], old self, [old group])
+  } else {
+    self == old self and group == old group
+  }
+
+  claim never panics
+
   at = @standing.find_last_where(tray => tray.has_room(group.size(), group.weight()))
     else return false
   @standing[at].fill_from(edit group)
@@ -63,21 +184,102 @@ fn Station.merge_whole(edit self, edit group: Load) -> Bool {
 
 // Brings the group up to the minimum. If that can't be done, it moves nothing and returns false.
 fn Station.top_up(edit self, edit group: Load, edit queue: Deque<Load>) -> Bool {
-  plan = @plan_top_up(group, queue) else return false
-  for donor, count in plan.gifts {
-    edit load = match donor {
-      :queued(at) => queue[at]
-      :standing(at) => @standing[at]
-    }
-
-    for _ in 0..count { group.add(load.take_lightest()) }
+  proved require @is_valid() and group.capacity == @capacity and all_have(queue.items(), @capacity)
+  claim if result {
+    group.pieces.size >= @minimum
+      and is_topping_up(self, group, queue.items(), old self, old group, (old queue).items())
+      and queue.size <= (old queue).size
+  } else {
+    (old group).pieces.size < @minimum
+      and self == old self
+      and group == old group
+      and identical(queue, old queue)
   }
 
-  while queue.last() is some(last) and last.is_empty() { _ = queue.pop_back() }
+  claim never panics
+  claim terminates
+
+  plan = @plan_top_up(group, queue) else return false
+  @collect(plan.gifts.entry_list(), edit group, edit queue)
+  drop_empty_end(edit queue)
   true
 }
 
+fn Station.collect(edit self, gifts: [Gift], edit group: Load, edit queue: Deque<Load>) {
+  proved require @is_valid()
+    and all_have(queue.items(), @capacity)
+    and gifts.all_distinct(gift => gift.key)
+  proved require every gift in gifts { @can_give(queue.items(), gift.key, gift.value) }
+  proved require group.pieces.size + gifts.sum(gift => gift.value) <= group.capacity.letters
+  proved require @weight_given(queue.items(), gifts) <= group.room.units
+  claim is_topping_up(self, group, queue.items(), old self, old group, (old queue).items())
+    and queue.size == (old queue).size
+  claim group.pieces.size == (old group).pieces.size + gifts.sum(gift => gift.value)
+  claim never panics
+
+  spec queued = queue.items()
+  for done, next in gifts {
+    invariant is_topping_up(self, group, queue.items(), old self, old group, queued)
+      and queue.size == queued.size
+    invariant group.pieces.size == (old group).pieces.size + gifts[..done].sum(gift => gift.value)
+    invariant (old self).weight_given(queued, gifts[done..]) <= group.room.units
+    invariant every later in done..gifts.size {
+      @load_of(queue.items(), gifts[later].key) == (old self).load_of(queued, gifts[later].key)
+    }
+
+    prove gifts[..done + 1].sum(gift => gift.value) <= gifts.sum(gift => gift.value)
+    prove (old self).can_give(queued, next.key, next.value)
+    @give(next.key, next.value, edit group, edit queue)
+  }
+}
+
+fn Station.give(edit self, donor: Donor, count: Int, edit group: Load, edit queue: Deque<Load>) {
+  spec weight = (old self).gift_weight((old queue).items(), donor, count)
+
+  proved require @is_valid()
+    and all_have(queue.items(), @capacity)
+    and @can_give(queue.items(), donor, count)
+  proved require group.pieces.size + count <= group.capacity.letters and weight <= group.room.units
+  claim is_topping_up(self, group, queue.items(), old self, old group, (old queue).items())
+    and queue.size == (old queue).size
+  claim group.pieces.size == (old group).pieces.size + count
+    and group.room.units == (old group).room.units - weight
+  claim every other: Donor {
+    other == donor
+      or @load_of(queue.items(), other) == (old self).load_of((old queue).items(), other)
+  }
+
+  claim never panics
+
+  match donor {
+    :queued(at) => {
+      group.take_from(edit queue[at], count)
+      prove queue.items() == (old queue).items().with_item_at(at, queue[at])
+    }
+    :standing(at) => group.take_from(edit @standing[at], count)
+  }
+}
+
+fn drop_empty_end(edit queue: Deque<Load>) {
+  claim queue.size <= (old queue).size and queue.items() == (old queue).items()[..queue.size]
+  claim every piece: Piece {
+    copies(queue.items(), piece) == copies((old queue).items(), piece)
+  }
+
+  claim terminates
+
+  while queue.last() is some(last) and last.is_empty() {
+    invariant queue.size <= (old queue).size and queue.items() == (old queue).items()[..queue.size]
+    invariant every piece: Piece {
+      copies(queue.items(), piece) == copies((old queue).items(), piece)
+    }
+
+    _ = queue.pop_back()
+  }
+}
+
 type Donor = queued(Int) | standing(Int)
+type Gift = MapEntry<Donor, Int>
 
 // How many of its lightest letters each donor will give, and what the group needs after that.
 type TopUp { gifts: Map<Donor, Int> = Map(), missing: Int, room: Mass }
@@ -86,22 +288,44 @@ type TopUp { gifts: Map<Donor, Int> = Map(), missing: Int, room: Mass }
 // the standing trays, for letters above their minimum. Those may give only half of the minimum in
 // all, since it isn't worth moving a trayful to save the discount on a few letters.
 fn Station.plan_top_up(self, group: Load, queue: Deque<Load>) -> TopUp? {
+  proved require group.capacity == @capacity
+  claim if result is some(plan) {
+    @is_plan(plan, group, queue.items())
+      and plan.missing == 0
+      and max(@minimum, group.pieces.size) <= @capacity.letters
+  } else {
+    group.pieces.size < @minimum
+  }
+
+  claim never panics
+  claim terminates
+
   var plan = TopUp { missing: max(@minimum - group.size(), 0), room: group.room }
   var may_borrow = @minimum / 2
   if not group.has_room(plan.missing, 0) { return none }
 
   // Each light letter leaves more room for the rest, so one that was too heavy is offered again.
   while plan.missing > 0 {
+    invariant @is_plan(plan, group, queue.items()) and may_borrow >= 0
+    invariant plan.missing <= max(@minimum - group.size(), 0)
+    decreases plan.missing
+
     was_missing = plan.missing
     for at in reverse 0..queue.size {
+      invariant @is_plan(plan, group, queue.items()) and plan.missing <= was_missing
+
       if plan.missing == 0 { break }
-      _ = plan.accept(:queued(at), queue[at], keeps: 0, at_most: plan.missing)
+      _ = @ask(:queued(at), queue, edit plan, at_most: plan.missing)
     }
 
-    for at, tray in @standing {
+    for at in 0..@standing.size {
+      invariant @is_plan(plan, group, queue.items())
+        and plan.missing <= was_missing
+        and may_borrow >= 0
+
       at_most = min(plan.missing, may_borrow)
       if at_most == 0 { break }
-      may_borrow -= plan.accept(:standing(at), tray, keeps: @minimum, at_most: at_most)
+      may_borrow -= @ask(:standing(at), queue, edit plan, at_most: at_most)
     }
 
     if plan.missing == was_missing { return none }
@@ -110,19 +334,46 @@ fn Station.plan_top_up(self, group: Load, queue: Deque<Load>) -> TopUp? {
   plan
 }
 
-// Accepts more letters from a donor, and returns how many. None may use more than an even share of
-// the room that's left, or the tray could be full before it reaches its minimum.
-fn TopUp.accept(edit self, donor: Donor, load: Load, keeps: Int, at_most: Int) -> Int {
-  given = @gifts.get(donor) else 0
+// Asks a donor for more letters, and returns how many it will give. None may use more than an even
+// share of the room that's left, or the tray could be full before it reaches its minimum.
+fn Station.ask(self, donor: Donor, queue: Deque<Load>, edit plan: TopUp, at_most: Int) -> Int {
+  proved require @load_of(queue.items(), donor) is not none and 0 <= at_most <= plan.missing
+  proved require @is_possible(plan, queue.items())
+  claim @extends(plan, old plan, queue.items())
+  claim 0 <= result <= at_most and plan.missing == (old plan).missing - result
+  claim never panics
+  claim terminates
+
+  load = match donor {
+    :queued(at) => queue[at]
+    :standing(at) => @standing[at]
+  }
+
+  given = plan.gifts.get(donor) else 0
+  prove given == 0 or @can_give(queue.items(), donor, given)
+  spare = load.size() - @kept_by(donor) - given
   var accepted = 0
-  while accepted < min(at_most, load.size() - keeps - given) {
+  while accepted < min(at_most, spare) {
+    invariant @extends(plan, old plan, queue.items())
+    invariant 0 <= accepted <= at_most and plan.missing == (old plan).missing - accepted
+    invariant (plan.gifts.get(donor) else 0) == given + accepted
+
     weight = load.nth_lightest(given + accepted).weight
-    if weight > @room.div(@missing, :down) { break }
-    @gifts.increment(donor)
-    @missing -= 1
-    @room -= weight
+    if weight > plan.room.div(plan.missing, :down) { break }
+    prove weight <= plan.room
+    proof one_more(load, given + accepted, given + accepted + 1)
+    prove @gift_weight(queue.items(), donor, given + accepted + 1)
+      == @gift_weight(queue.items(), donor, given + accepted) + weight.units
+    prove @gift_weight(queue.items(), donor, 0) == 0
     accepted += 1
+    plan.gifts[donor] = given + accepted
+    plan.missing -= 1
+    plan.room -= weight
   }
 
   accepted
+}
+
+fn Station.kept_by(self, donor: Donor) -> Int {
+  if donor is :standing(_) { @minimum } else { 0 }
 }

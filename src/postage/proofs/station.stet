@@ -1,0 +1,77 @@
+// What a plan to top up a group promises, and what stays true while it's carried out.
+part of station
+
+spec fn Station.load_of(self, queue: [Load], donor: Donor) -> Load? {
+  match donor {
+    :queued(at) => queue.get(at)
+    :standing(at) => @standing.get(at)
+  }
+}
+
+spec fn Station.can_give(self, queue: [Load], donor: Donor, count: Int) -> Bool {
+  @load_of(queue, donor) is some(load) and 0 <= count <= load.pieces.size - @kept_by(donor)
+}
+
+spec fn Station.gift_weight(self, queue: [Load], donor: Donor, count: Int) -> Int {
+  claim result >= 0
+
+  if @load_of(queue, donor) is some(load) { load.weight_of_next(count) } else { 0 }
+}
+
+spec fn Station.weight_given(self, queue: [Load], gifts: [Gift]) -> Int {
+  claim result >= 0
+
+  gifts.sum(gift => @gift_weight(queue, gift.key, gift.value))
+}
+
+spec fn Station.is_possible(self, plan: TopUp, queue: [Load]) -> Bool {
+  plan.missing >= 0
+    and plan.room >= 0
+    and every donor, count in plan.gifts { @can_give(queue, donor, count) }
+}
+
+spec fn letters_promised(plan: TopUp) -> Int { plan.gifts.entry_list().sum(gift => gift.value) }
+
+spec fn Station.room_at_first(self, plan: TopUp, queue: [Load]) -> Int {
+  plan.room.units + @weight_given(queue, plan.gifts.entry_list())
+}
+
+// Whatever was added to the gifts was taken off what's missing and the room that's left.
+spec fn Station.extends(self, plan: TopUp, earlier: TopUp, queue: [Load]) -> Bool {
+  @is_possible(plan, queue)
+    and letters_promised(plan) + plan.missing == letters_promised(earlier) + earlier.missing
+    and @room_at_first(plan, queue) == @room_at_first(earlier, queue)
+}
+
+spec fn Station.is_plan(self, plan: TopUp, group: Load, queue: [Load]) -> Bool {
+  @is_possible(plan, queue)
+    and letters_promised(plan) + plan.missing == max(@minimum - group.pieces.size, 0)
+    and @room_at_first(plan, queue) == group.room.units
+}
+
+// This is `is_progress`, with the group counted as one of the standing trays.
+spec fn is_topping_up(
+  after: Station,
+  group: Load,
+  queue: [Load],
+  before: Station,
+  old_group: Load,
+  old_queue: [Load],
+) -> Bool {
+  after.is_valid()
+    and after.minimum == before.minimum
+    and after.capacity == before.capacity
+    and all_have(queue, before.capacity)
+    and group.is_same_tray(old_group)
+    and (every piece: Piece {
+      gained = copies(after.standing, piece)
+        + group.pieces.count_of(piece)
+        - copies(before.standing, piece)
+        - old_group.pieces.count_of(piece)
+      gained >= 0 and copies(queue, piece) + gained == copies(old_queue, piece)
+    })
+    and every tray: Name {
+      users(after.standing, tray) == users(before.standing, tray)
+        and users(queue, tray) <= users(old_queue, tray)
+    }
+}
