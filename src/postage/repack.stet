@@ -1,68 +1,356 @@
 // Repacks edited trays so that they meet the postal rules again. It works from the narrowest areas
 // to the broadest, and passes whatever an area can't place on to its parent.
-import ./areas { Name }
-import ./load { Load, Piece }
-import ./mailing { Tray, letters_in }
-import ./station { Station }
+part proofs/repack
+
+import ./areas { Name, is_ordered, parent_serves, rank }
+import ./load { Load, Piece, weight_of }
+import ./mailing { Letter, Tray, counts_every_letter, is_sound, letter_count, letters_in }
+import ./station { Station, copies, users }
 import ./tariff { Tariff }
 
 type Stations = Map<Text, Station>
 data Labeled { area: Name, load: Load }
 
+// The letter has an area, and could be mailed in a tray of its own.
+internal spec fn can_be_mailed(tariff: Tariff, letter: Letter) -> Bool {
+  tariff.hierarchy.narrowest_for(letter.postal_code) is not none and tariff.allows(letter.weight)
+}
+
+internal spec fn can_be_repacked(tariff: Tariff, tray: Tray) -> Bool {
+  tariff.level_of(tray.area) is not none
+    and every letter in tray.letters { can_be_mailed(tariff, letter) }
+}
+
 // Returns the trays that are still in use, in the same order, and then any new ones.
 internal fn repack(tariff: Tariff, edited: [Tray]) -> List<Tray> {
-  var stations = sort_out(tariff, edited), finished = List<Labeled>()
-  for area in tariff.hierarchy.narrowest_first {
-    var station = stations.swap_remove(area) else continue
-    for group in take station.place_waiting() {
-      parent = tariff.hierarchy.get(area)?.parent else panic("the broadest areas take any letter")
-      station_for(edit stations, tariff, parent).waiting.push(group)
-    }
+  proved require every tray in edited { can_be_repacked(tariff, tray) }
 
-    for load in take station.standing { finished.push(Labeled { area, load }) }
-  }
-
+  letters = letters_in(edited)
+  stations = sort_out(tariff, edited, letters)
+  finished = place_all(tariff, stations, proof_only(letters))
   as_trays(edited, finished)
 }
 
-fn station_for(edit stations: Stations, tariff: Tariff, area: Str) -> edit Station {
-  level = tariff.level_of(area) else panic("the area is in the tariff")
-  stations.get_or_insert(area, Station { minimum: level.minimum, capacity: tariff.capacity })
+fn place_all(
+  tariff: Tariff,
+  take stations: Stations,
+  letters: ProofOnly<[Letter]>,
+) -> List<Labeled> {
+  proved require are_valid(stations, tariff, letters)
+  claim is_placing(result, old stations, tariff, letters)
+  claim never panics
+  claim terminates
+
+  order = tariff.hierarchy.narrowest_first
+  var finished = List<Labeled>()
+  for done, name in order {
+    invariant is_partly_placed(finished, stations, old stations, tariff, letters)
+    invariant every other, _ in stations { rank(order, other) >= done }
+
+    proof is_ordered(tariff.hierarchy)
+    finish_area(tariff, name, edit stations, edit finished, letters)
+  }
+
+  proof is_ordered(tariff.hierarchy)
+  prove stations.is_empty()
+  finished
 }
 
-// Takes out the letters that their trays don't serve or can't hold. Each of those waits at its own
-// narrowest area, and each tray that's left too small waits at the area on its label.
-fn sort_out(tariff: Tariff, edited: [Tray]) -> Stations {
+// Settles an area's trays, and sends the groups that it can't place to wait at its parent.
+fn finish_area(
+  tariff: Tariff,
+  name: Str,
+  edit stations: Stations,
+  edit finished: List<Labeled>,
+  letters: ProofOnly<[Letter]>,
+) {
+  proved require are_valid(stations, tariff, letters) and are_finished(finished, tariff, letters)
+  claim are_valid(stations, tariff, letters) and are_finished(finished, tariff, letters)
+  claim every piece: Piece {
+    held(stations, piece) + packed(finished, piece)
+      == held(old stations, piece) + packed(old finished, piece)
+  }
+
+  claim every tray: Name {
+    held_in(stations, tray) + packed_in(finished, tray)
+      <= held_in(old stations, tray) + packed_in(old finished, tray)
+  }
+
+  claim stays_put(finished, stations, old finished, old stations)
+  claim every other, _ in stations {
+    (other != name and (old stations).has(other)) or tariff.hierarchy.get(name)?.parent == other
+  }
+
+  claim never panics
+  claim terminates
+
+  var station = stations.swap_remove(name) else return
+  spec before = station
+  spec others = stations
+  prove is_station_for(before, name, tariff, letters)
+  prove every piece: Piece {
+    held(old stations, piece) == held(others, piece) + held_by(before, piece)
+  }
+
+  prove every tray: Name {
+    held_in(old stations, tray) == held_in(others, tray) + used_by(before, tray)
+  }
+
+  area = tariff.hierarchy.get(name) else panic("the area is in the tariff")
+  unplaced = station.place_waiting()
+  prove every load in unplaced { is_load_for(load, name, tariff, letters) } by {
+    holds_its_pieces(unplaced, load)
+  }
+
+  prove every load in station.standing { is_load_for(load, name, tariff, letters) } by {
+    holds_its_pieces(station.standing, load)
+  }
+
+  if not unplaced.is_empty() {
+    parent = area.parent else panic("the broadest areas take any letter")
+    proof is_ordered(tariff.hierarchy)
+    prove every load in unplaced { is_load_for(load, parent, tariff, letters) } by {
+      parent_takes(load, name, parent, tariff, letters)
+    }
+
+    send_all(tariff, parent, unplaced, edit stations, letters)
+  }
+
+  prove every piece: Piece {
+    held(stations, piece) + copies(station.standing, piece) == held(old stations, piece)
+  }
+
+  prove every tray: Name {
+    held_in(stations, tray) + users(station.standing, tray) <= held_in(old stations, tray)
+  }
+
+  prove keeps_standing(stations, others)
+  label_all(area.name, take station.standing, edit finished)
+  prove every load in before.standing { are_labeled([load], name, finished) } by {
+    holds_its_pieces(before.standing, load)
+  }
+
+  prove are_labeled(before.standing, name, finished)
+}
+
+fn label_all(area: Name, take loads: List<Load>, edit finished: List<Labeled>) {
+  claim every entry in finished {
+    (old finished).has(entry) or (entry.area == area and (old loads).has(entry.load))
+  }
+
+  claim every entry in old finished { finished.has(entry) }
+  claim every piece: Piece {
+    packed(finished, piece) == packed(old finished, piece) + copies(old loads, piece)
+      and if copies(old loads, piece) > 0 { has_piece(finished, area, piece) }
+  }
+
+  claim every tray: Name {
+    packed_in(finished, tray) == packed_in(old finished, tray) + users(old loads, tray)
+      and if users(old loads, tray) > 0 { has_tray(finished, area, tray) }
+  }
+
+  for load in take loads { finished.push(Labeled { area, load }) }
+}
+
+fn send_all(
+  tariff: Tariff,
+  area: Str,
+  take groups: List<Load>,
+  edit stations: Stations,
+  letters: ProofOnly<[Letter]>,
+) {
+  proved require are_valid(stations, tariff, letters)
+  proved require every group in groups { is_load_for(group, area, tariff, letters) }
+  claim are_valid(stations, tariff, letters)
+    and have_gained(stations, old stations, area, old groups)
+  claim never panics
+
+  for done, group in take groups {
+    invariant are_valid(stations, tariff, letters)
+      and have_gained(stations, old stations, area, (old groups)[..done])
+
+    send(tariff, area, group, may_stand: false, stations: edit stations, letters: letters)
+  }
+}
+
+// Leaves a load at an area's station, where it waits unless it may stand and meets the minimum.
+fn send(
+  tariff: Tariff,
+  area: Str,
+  take load: Load,
+  may_stand: Bool,
+  edit stations: Stations,
+  letters: ProofOnly<[Letter]>,
+) {
+  proved require are_valid(stations, tariff, letters) and is_load_for(load, area, tariff, letters)
+  claim are_valid(stations, tariff, letters)
+  claim have_gained(stations, old stations, area, [old load])
+  claim if may_stand
+      and tariff.level_of(area) is some(level)
+      and (old load).pieces.size >= level.minimum {
+    standing_at(stations, area) == standing_at(old stations, area) + [old load]
+  }
+
+  claim never panics
+
+  minimum = tariff.level_of(area)?.minimum else panic("the area is in the tariff")
+  if not stations.has(area) {
+    stations[area] = Station { minimum, capacity: tariff.capacity }
+  }
+
+  prove have_gained(stations, old stations, area, [])
+  edit station = stations[area]
+  if may_stand and load.size() >= minimum {
+    station.standing.push(load)
+  } else {
+    station.waiting.push(load)
+  }
+}
+
+// A piece's position is its letter's place in `letters`, which has all the trays' letters in order.
+fn sort_out(tariff: Tariff, edited: [Tray], letters: [Letter]) -> Stations {
+  proved require letters == edited.flat_map(tray => tray.letters)
+  proved require every tray in edited { can_be_repacked(tariff, tray) }
+  claim is_sorted_out(result, edited, tariff, letters)
+  claim never panics
+  claim terminates
+
   var stations: Stations = Map(), first_position = 0
-  for tray in edited {
-    var served = List<Piece>(), strays = List<Piece>()
-    for at, letter in tray.letters {
-      piece = Piece { position: first_position + at, weight: letter.weight }
-      is_served = tariff.hierarchy.serves(tray.area, letter.postal_code)
-      if is_served { served.push(piece) } else { strays.push(piece) }
-    }
+  for done, tray in edited {
+    invariant first_position == letter_count(edited[..done])
+    invariant is_sorted_out(stations, edited[..done], tariff, letters)
 
-    var load = Load(tray.id, tariff.capacity)
-    strays.append(load.pack(served))
-    edit station = station_for(edit stations, tariff, tray.area)
-    if load.size() >= station.minimum {
-      station.standing.push(load)
-    } else {
-      station.waiting.push(load)
-    }
-
-    for piece in strays {
-      code = tray.letters[piece.position - first_position].postal_code
-      area = tariff.hierarchy.narrowest_for(code) else panic("every address was checked")
-      var single = Load(none, tariff.capacity)
-      single.add(piece)
-      station_for(edit stations, tariff, area).waiting.push(single)
+    proof lies_at(edited, done)
+    spec before = stations
+    sort_tray(tariff, tray, first_position, edit stations, letters)
+    prove every at in 0..done {
+      if is_sound(tariff, edited[at]) {
+        is_standing(stations, edited[at], letter_count(edited[..at]))
+      }
+    } by {
+      still_standing(stations, before, edited[at], letter_count(edited[..at]))
     }
 
     first_position += tray.letters.size
   }
 
   stations
+}
+
+// Takes out the letters that the tray doesn't serve or can't hold. Each of those waits at its own
+// narrowest area. If the tray is left too small, it waits at the area on its label.
+fn sort_tray(tariff: Tariff, tray: Tray, first: Int, edit stations: Stations, letters: [Letter]) {
+  proved require are_valid(stations, tariff, letters) and can_be_repacked(tariff, tray)
+  proved require starts_at(tray.letters, first, letters)
+  claim are_valid(stations, tariff, letters) and keeps_standing(stations, old stations)
+  claim every piece: Piece {
+    held(stations, piece) == held(old stations, piece) + share(tray.letters, first, piece)
+  }
+
+  claim every id: Name {
+    held_in(stations, id) == held_in(old stations, id) + if id == tray.id { 1 } else { 0 }
+  }
+
+  claim if is_sound(tariff, tray) { is_standing(stations, tray, first) }
+  claim never panics
+  claim terminates
+
+  (served, unserved) = pieces_of(tariff, tray, first, proof_only(letters))
+  var load = Load(tray.id, tariff.capacity)
+  strays = unserved + load.pack(served)
+  prove every piece: Piece {
+    load.pieces.count_of(piece) + strays.count_of(piece) == share(tray.letters, first, piece)
+  }
+
+  prove every piece in load.pieces { served.has(piece) }
+  prove every piece in strays { share(tray.letters, first, piece) == 1 }
+  prove if is_sound(tariff, tray) { strays.is_empty() and load.pieces.size == tray.letters.size }
+  send(
+    tariff,
+    tray.area,
+    load,
+    may_stand: true,
+    stations: edit stations,
+    letters: proof_only(letters),
+  )
+  prove if is_sound(tariff, tray) { is_standing(stations, tray, first) }
+  send_strays(tariff, strays, edit stations, letters)
+}
+
+// Returns the pieces that the tray serves, and those that it doesn't.
+fn pieces_of(
+  tariff: Tariff,
+  tray: Tray,
+  first: Int,
+  letters: ProofOnly<[Letter]>,
+) -> (List<Piece>, List<Piece>) {
+  proved require starts_at(tray.letters, first, letters) and letters.size <= Int.max_value()
+  claim every piece: Piece {
+    result.0.count_of(piece) + result.1.count_of(piece) == share(tray.letters, first, piece)
+  }
+
+  claim every piece in result.0 { is_served(piece, tray.area, tariff, letters) }
+  claim if is_sound(tariff, tray) {
+    result.1.is_empty()
+      and result.0.size == tray.letters.size
+      and weight_of(result.0) <= tariff.capacity.weight.units
+  }
+
+  claim never panics
+
+  var served = List<Piece>(), unserved = List<Piece>()
+  for at, letter in tray.letters {
+    invariant every piece: Piece {
+      served.count_of(piece) + unserved.count_of(piece) == share(tray.letters[..at], first, piece)
+    }
+
+    invariant every piece in served { is_served(piece, tray.area, tariff, letters) }
+    invariant if is_sound(tariff, tray) {
+      unserved.is_empty()
+        and served.size == at
+        and weight_of(served) == tray.letters[..at].sum(other => other.weight.units)
+    }
+
+    next = Piece { position: first + at, weight: letter.weight }
+    if tariff.hierarchy.serves(tray.area, letter.postal_code) {
+      served.push(next)
+    } else {
+      unserved.push(next)
+    }
+  }
+
+  (served, unserved)
+}
+
+fn send_strays(tariff: Tariff, strays: [Piece], edit stations: Stations, letters: [Letter]) {
+  proved require are_valid(stations, tariff, letters)
+  proved require every piece in strays {
+    letters.get(piece.position) is some(letter)
+      and letter.weight == piece.weight
+      and can_be_mailed(tariff, letter)
+  }
+
+  claim are_valid(stations, tariff, letters) and have_gained_loose(stations, old stations, strays)
+  claim never panics
+
+  for done, piece in strays {
+    invariant are_valid(stations, tariff, letters)
+      and have_gained_loose(stations, old stations, strays[..done])
+
+    code = letters[piece.position].postal_code
+    area = tariff.hierarchy.narrowest_for(code) else panic("every address was checked")
+    var single = Load(none, tariff.capacity)
+    single.add(piece)
+    prove tariff.hierarchy.serves(area, code)
+    send(
+      tariff,
+      area,
+      single,
+      may_stand: false,
+      stations: edit stations,
+      letters: proof_only(letters),
+    )
+  }
 }
 
 fn as_trays(edited: [Tray], take finished: List<Labeled>) -> List<Tray> {

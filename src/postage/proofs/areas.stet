@@ -64,6 +64,34 @@ proof fn deepest_first(depths: [(Text, Int)], areas: Map<Text, Area>) {
   }
 }
 
+internal proof fn is_ordered(hierarchy: Hierarchy) {
+  order = hierarchy.narrowest_first
+  claim every at, name in order { rank(order, name) == at }
+  claim every area in hierarchy.listed {
+    rank(order, area.name) < order.size
+      and if area.parent is some(parent) {
+        rank(order, area.name) < rank(order, parent) and hierarchy.get(parent) is not none
+      }
+  }
+}
+
+proof fn is_within_parent(hierarchy: Hierarchy, inner: Str, area: Str, parent: Str) {
+  require hierarchy.get(area)?.parent == parent, hierarchy.is_within(inner, area)
+  decreases hierarchy.narrowest_first.size - rank(hierarchy.narrowest_first, inner)
+  claim hierarchy.is_within(inner, parent)
+
+  if inner != area and hierarchy.get(inner)?.parent is some(next) {
+    is_within_parent(hierarchy, next, area, parent)
+  }
+}
+
+internal proof fn parent_serves(hierarchy: Hierarchy, area: Str, parent: Str, code: Str) {
+  require hierarchy.get(area)?.parent == parent, hierarchy.serves(area, code)
+  claim hierarchy.serves(parent, code)
+
+  if hierarchy.narrowest_for(code) is some(own) { is_within_parent(hierarchy, own, area, parent) }
+}
+
 spec fn entry(index: CodeIndex, size: Int, start: Str) -> Text? { (try index.get(size)).get(start) }
 
 spec fn is_well_formed(pattern: Str) -> Bool {
