@@ -1,13 +1,19 @@
 // The library's entry point. `amend` takes a paid mailing and its changes, and returns the
 // instructions for repacking it, the amended statement and the balance or refund.
-import ./changes { Change, apply_changes, can_be_made, net_changes }
+part proofs/amendment
+
+import ./changes {
+  is_edited, is_withdrawn, are_edited, Change, apply_changes, can_be_made, net_changes,
+}
 import ./instructions { Instruction, change_instructions, packing_instructions }
 import ./mailing {
-  Letter, Tray, check_trays, counts_every_letter, is_mailable, letter_count, letters_in,
+  Letter, Tray, check_trays, counts_every_letter, is_mailable, is_under_label, letter_count,
+  letters_in,
 }
-import ./repack { repack }
+import ./repack { can_be_mailed, can_be_repacked, repack }
 import ./statement {
-  Settlement, Statement, can_total, total_fits, is_statement_of, settle, settles, statement_of,
+  Settlement, Statement, can_total, total_fits, total_postage, is_statement_of, settle, settles,
+  statement_of,
 }
 import ./tariff { Tariff }
 
@@ -36,10 +42,6 @@ spec fn keeps_rates(original: [Tray], edited: [Tray], repacked: [Tray]) -> Bool 
       every letter in before.letters { is_under_label(repacked, before.area, letter) }
     }
   }
-}
-
-spec fn is_under_label(trays: [Tray], area: Str, letter: Letter) -> Bool {
-  any tray in trays { tray.area == area and tray.letters.has(letter) }
 }
 
 spec fn is_repacking(tariff: Tariff, original: [Tray], edited: [Tray], repacked: [Tray]) -> Bool {
@@ -71,21 +73,13 @@ pub fn amend(tariff: Tariff, trays: [Tray], changes: [Change]) -> Amendment {
 
   check_trays(tariff, trays)
   edited = apply_changes(tariff, trays, changes)
+  proof edits_can_be_repacked(tariff, trays, changes, edited)
   repacked = repack(tariff, edited)
   if not passes_audit(tariff, trays, edited, repacked) { panic("the repacking breaks a rule") }
 
   instructions =
     change_instructions(trays, net_changes(changes)) + packing_instructions(edited, repacked)
-  proof {
-    prove every at, tray in edited { tray.letters.size <= trays[at].letters.size }
-    prove letter_count(edited) <= letter_count(trays)
-    counts_every_letter(edited)
-    counts_every_letter(repacked)
-    permutation_size(repacked.flat_map(tray => tray.letters), edited.flat_map(tray => tray.letters))
-    total_fits(tariff, trays, letter_count(trays))
-    total_fits(tariff, repacked, letter_count(trays))
-  }
-
+  proof both_totals_fit(tariff, trays, changes, edited, repacked)
   paid = statement_of(tariff, trays)
   amended = statement_of(tariff, repacked)
   settlement = settle(paid.postage, amended.postage)

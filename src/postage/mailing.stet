@@ -67,6 +67,10 @@ pub spec fn is_mailable(tariff: Tariff, trays: [Tray]) -> Bool {
     and every tray in trays { is_sound(tariff, tray) }
 }
 
+pub spec fn is_under_label(trays: [Tray], area: Str, letter: Letter) -> Bool {
+  any tray in trays { tray.area == area and tray.letters.has(letter) }
+}
+
 pub spec fn letter_count(trays: [Tray]) -> Int { trays.sum(tray => tray.letters.size) }
 
 internal proof fn counts_every_letter(trays: [Tray]) {

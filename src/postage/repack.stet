@@ -1,12 +1,15 @@
 // Repacks edited trays so that they meet the postal rules again. It works from the narrowest areas
 // to the broadest, and passes whatever an area can't place on to its parent.
-part proofs/repack
+part proofs/repack, proofs/repacked_trays
 
 import ./areas { Name, is_ordered, parent_serves, rank }
 import ./load { Load, Piece, weight_of }
-import ./mailing { Letter, Tray, counts_every_letter, is_sound, letter_count, letters_in }
+import ./mailing {
+  Letter, Tray, can_deliver, counts_every_letter, is_mailable, is_sound, is_under_label,
+  is_within_capacity, letter_count, letters_in,
+}
 import ./station { Station, copies, users }
-import ./tariff { Tariff }
+import ./tariff { Count, Tariff }
 
 type Stations = Map<Text, Station>
 data Labeled { area: Name, load: Load }
@@ -21,14 +24,40 @@ internal spec fn can_be_repacked(tariff: Tariff, tray: Tray) -> Bool {
     and every letter in tray.letters { can_be_mailed(tariff, letter) }
 }
 
+// The tray is still in use under its label, and so is each of its letters, here or in another tray.
+internal spec fn is_kept(tray: Tray, repacked: [Tray]) -> Bool {
+  (any after in repacked { after.id == tray.id and after.area == tray.area })
+    and every letter in tray.letters { is_under_label(repacked, tray.area, letter) }
+}
+
 // Returns the trays that are still in use, in the same order, and then any new ones.
 internal fn repack(tariff: Tariff, edited: [Tray]) -> List<Tray> {
   proved require every tray in edited { can_be_repacked(tariff, tray) }
+  proved require edited.all_distinct(tray => tray.id)
+  proved require edited.flat_map(tray => tray.letters).all_distinct(letter => letter.id)
+  claim is_mailable(tariff, result)
+  claim is_permutation(result.flat_map(tray => tray.letters), edited.flat_map(tray => tray.letters))
+  claim every tray in edited {
+    if is_sound(tariff, tray) { is_kept(tray, result) }
+  }
+
+  claim never panics
+  claim terminates
 
   letters = letters_in(edited)
   stations = sort_out(tariff, edited, letters)
-  finished = place_all(tariff, stations, proof_only(letters))
-  as_trays(edited, finished)
+  spec sorted_out = stations
+  var finished = place_all(tariff, stations, proof_only(letters))
+  proof placing_packs(finished, sorted_out, edited, tariff)
+  spec unsorted = finished
+  put_in_order(edit finished, edited)
+  proof order_is_free(finished, unsorted, edited, tariff)
+  trays = as_trays(finished, tray_ids(finished, edited), letters)
+  proof packing_is_sound(trays, finished, tariff, letters)
+  proof packing_keeps_letters(trays, finished, letters)
+  proof permutation_distinct(trays.flat_map(tray => tray.letters), letters, letter => letter.id)
+  proof packing_keeps_trays(trays, finished, edited, tariff)
+  trays
 }
 
 fn place_all(
@@ -353,29 +382,107 @@ fn send_strays(tariff: Tariff, strays: [Piece], edit stations: Stations, letters
   }
 }
 
-fn as_trays(edited: [Tray], take finished: List<Labeled>) -> List<Tray> {
+fn put_in_order(edit finished: List<Labeled>, edited: [Tray]) {
+  proved require uses_each_once(finished, edited)
+  claim is_permutation(finished, old finished)
+  claim never panics
+
   var places = Map<Text, Int>()
   for at, tray in edited { places[tray.id] = at }
+  prove every tray in edited { places.has(tray.id) }
   finished.sort_by_int(entry => if entry.load.tray is some(id) { places[id] } else { edited.size })
+}
 
-  letters = letters_in(edited)
-  var trays = List<Tray>(), last_number = 0
-  for entry in finished {
-    id = entry.load.tray else new_tray_id(places, edit last_number)
-    trays.push(Tray {
-      id,
-      area: entry.area,
-      letters: entry.load.positions().map(at => letters[at]),
-    })
+// Each load keeps its tray, or else gets a new one.
+fn tray_ids(finished: [Labeled], edited: [Tray]) -> List<Name> {
+  proved require uses_each_once(finished, edited)
+  claim result.size == finished.size and result.all_distinct(id => id)
+  claim every at, entry in finished {
+    if entry.load.tray is some(id) { result[at] == id }
+  }
+
+  claim never panics
+
+  new_ids = new_tray_ids(edited, finished.count(entry => entry.load.tray is none))
+  var ids = List<Name>(), used = 0
+  for done, next in finished {
+    invariant ids.size == done and ids.all_distinct(id => id)
+    invariant used == finished[..done].count(entry => entry.load.tray is none)
+    invariant every at, id in ids {
+      if finished[at].load.tray is some(own) { id == own } else { new_ids[..used].has(id) }
+    }
+
+    if next.load.tray is some(id) {
+      ids.push(id)
+    } else {
+      ids.push(new_ids[used])
+      used += 1
+    }
+  }
+
+  ids
+}
+
+fn new_tray_ids(edited: [Tray], count: Size) -> List<Name> {
+  claim result.size == count and result.all_distinct(id => id)
+  claim every tray in edited { not result.has(tray.id) }
+  claim never panics
+  claim terminates
+
+  var to_skip = Set.of(edited.map(tray => Text(tray.id))), ids = List<Name>(), number = 0
+  while ids.size < count {
+    invariant ids.size <= count and 0 <= number <= ids.size + edited.size - to_skip.size
+    invariant ids.all_distinct(id => id) and every id in ids { number_in(id) <= number }
+    invariant every tray in edited {
+      not ids.has(tray.id) and (to_skip.has(tray.id) or number_in(tray.id) <= number)
+    }
+
+    decreases count - ids.size + to_skip.size
+
+    number += 1
+    next = numbered(number)
+    if to_skip.has(next) { _ = to_skip.swap_remove(next) } else { ids.push(next) }
+  }
+
+  ids
+}
+
+fn numbered(number: Count) -> Name {
+  claim number_in(result) == number
+  claim never panics
+
+  proof int_reads_back(number, 0)
+  "new-{number}"
+}
+
+fn as_trays(finished: [Labeled], ids: [Name], letters: [Letter]) -> List<Tray> {
+  proved require ids.size == finished.size
+  proved require every entry in finished {
+    every piece in entry.load.pieces { 0 <= piece.position < letters.size }
+  }
+
+  claim are_trays_of(result, finished, letters) and result.map(tray => tray.id) == ids
+  claim never panics
+
+  var trays = List<Tray>()
+  for at, entry in finished {
+    invariant are_trays_of(trays, finished[..at], letters)
+      and trays.map(tray => tray.id) == ids[..at]
+
+    trays.push(Tray { id: ids[at], area: entry.area, letters: letters_of(entry.load, letters) })
   }
 
   trays
 }
 
-fn new_tray_id(in_use: Map<Text, Int>, edit last_number: Int) -> Name {
-  loop {
-    last_number += 1
-    id = "new-{last_number}"
-    if not in_use.has(id) { return id }
-  }
+fn letters_of(load: Load, letters: [Letter]) -> List<Letter> {
+  proved require every piece in load.pieces { 0 <= piece.position < letters.size }
+  claim stand_for(load.pieces, result, letters)
+  claim never panics
+
+  positions = load.positions()
+  proof permutation_map(positions, load.pieces.map(piece => piece.position), at => letters.get(at))
+  found = positions.map(at => letters[at])
+  prove found.map(letter => some(letter)) == positions.map(at => letters.get(at))
+  found
 }
