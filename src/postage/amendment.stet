@@ -8,7 +8,7 @@ import ./changes {
 import ./instructions { Instruction, change_instructions, packing_instructions }
 import ./mailing {
   Letter, Tray, check_trays, counts_every_letter, is_mailable, is_under_label, letter_count,
-  letters_in,
+  letters_in, Place, are_places, are_listed_once, distinct_ids_are_listed_once, places_in,
 }
 import ./repack { can_be_mailed, can_be_repacked, repack }
 import ./statement {
@@ -75,6 +75,7 @@ pub fn amend(tariff: Tariff, trays: [Tray], changes: [Change]) -> Amendment {
   edited = apply_changes(tariff, trays, changes)
   proof edits_can_be_repacked(tariff, trays, changes, edited)
   repacked = repack(tariff, edited)
+  prove is_repacking(tariff, trays, edited, repacked)
   if not passes_audit(tariff, trays, edited, repacked) { panic("the repacking breaks a rule") }
 
   instructions =
@@ -86,17 +87,26 @@ pub fn amend(tariff: Tariff, trays: [Tray], changes: [Change]) -> Amendment {
   Amendment { instructions, trays: repacked, paid, amended, settlement }
 }
 
-// The repacking is a heuristic, so every answer is checked before anyone acts on it.
+// `repack` is proved to pass this. It still runs, since `stet build` and `stet test` don't check
+// proofs, and the repacking is a heuristic that's likely to be changed.
 fn passes_audit(tariff: Tariff, original: [Tray], edited: [Tray], repacked: [Tray]) -> Bool {
-  claim if result { is_repacking(tariff, original, edited, repacked) }
+  claim result == is_repacking(tariff, original, edited, repacked)
+  claim never panics
 
   check_trays(tariff, repacked) catch _ { return false }
+  proof distinct_ids_are_listed_once(repacked)
   has_same_letters(edited, repacked)
     and has_kept_labels(original, edited, repacked)
     and has_kept_rates(original, edited, repacked)
 }
 
 fn has_same_letters(edited: [Tray], repacked: [Tray]) -> Bool {
+  proved require repacked.flat_map(tray => tray.letters).all_distinct(letter => letter.id)
+  claim result == is_permutation(
+    repacked.flat_map(tray => tray.letters),
+    edited.flat_map(tray => tray.letters),
+  )
+
   var expected = letters_in(edited), found = letters_in(repacked)
   expected.sort_by(letter => letter.id[..])
   found.sort_by(letter => letter.id[..])
@@ -104,7 +114,7 @@ fn has_same_letters(edited: [Tray], repacked: [Tray]) -> Bool {
 }
 
 fn has_kept_labels(original: [Tray], edited: [Tray], repacked: [Tray]) -> Bool {
-  claim if result { keeps_labels(original, edited, repacked) }
+  claim result == keeps_labels(original, edited, repacked)
 
   labels = Set.of(repacked.map(tray => (tray.id, tray.area)))
   for at, tray in original {
@@ -115,18 +125,13 @@ fn has_kept_labels(original: [Tray], edited: [Tray], repacked: [Tray]) -> Bool {
 }
 
 fn has_kept_rates(original: [Tray], edited: [Tray], repacked: [Tray]) -> Bool {
-  claim if result { keeps_rates(original, edited, repacked) }
+  proved require are_listed_once(repacked)
+  claim result == keeps_rates(original, edited, repacked)
 
-  var holders = Map<Str, (Int, Int)>()
-  for place, tray in repacked {
-    for at, letter in tray.letters { holders[letter.id] = (place, at) }
-  }
-
+  places = places_in(repacked)
   for at, before in original {
     if edited.get(at) != before { continue }
-    if not before.letters.all(
-      letter => is_found(repacked, holders.get(letter.id), before.area, letter)
-    ) {
+    if not before.letters.all(letter => is_found(repacked, places, before.area, letter)) {
       return false
     }
   }
@@ -134,10 +139,11 @@ fn has_kept_rates(original: [Tray], edited: [Tray], repacked: [Tray]) -> Bool {
   true
 }
 
-fn is_found(trays: [Tray], place: (Int, Int)?, area: Str, letter: Letter) -> Bool {
-  claim if result { is_under_label(trays, area, letter) }
+fn is_found(trays: [Tray], places: Map<Str, Place>, area: Str, letter: Letter) -> Bool {
+  proved require are_places(places, trays)
+  claim result == is_under_label(trays, area, letter)
 
-  (tray_at, letter_at) = place else return false
-  tray = trays.get(tray_at) else return false
-  tray.area == area and tray.letters.get(letter_at) == letter
+  place = places.get(letter.id) else return false
+  tray = trays.get(place.tray) else return false
+  tray.area == area and tray.letters.get(place.letter) == letter
 }

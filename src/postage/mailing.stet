@@ -1,4 +1,6 @@
 // A sorted mailing, and the postal rules that its trays have to meet.
+part proofs/mailing
+
 import ./areas { Name }
 import ./tariff { Tariff, Weight }
 
@@ -73,13 +75,52 @@ pub spec fn is_under_label(trays: [Tray], area: Str, letter: Letter) -> Bool {
 
 pub spec fn letter_count(trays: [Tray]) -> Int { trays.sum(tray => tray.letters.size) }
 
-internal proof fn counts_every_letter(trays: [Tray]) {
-  claim letter_count(trays) == trays.flat_map(tray => tray.letters).size
+pub fn letters_in(trays: [Tray]) -> List<Letter> { trays.flat_map(tray => tray.letters) }
 
-  if trays.size > 0 { counts_every_letter(trays[..trays.size - 1]) }
+internal spec fn are_listed_once(trays: [Tray]) -> Bool {
+  every i, tray in trays {
+    every a, letter in tray.letters {
+      every j, other_tray in trays {
+        every b, other in other_tray.letters {
+          if letter.id == other.id { i == j and a == b }
+        }
+      }
+    }
+  }
 }
 
-pub fn letters_in(trays: [Tray]) -> List<Letter> { trays.flat_map(tray => tray.letters) }
+// The position of a tray in its list, and of a letter in that tray.
+internal data Place { tray: Int, letter: Int }
+
+internal spec fn are_places(places: Map<Str, Place>, trays: [Tray]) -> Bool {
+  every i, tray in trays {
+    every at, letter in tray.letters {
+      places.get(letter.id) is some(place) and place.tray == i and place.letter == at
+    }
+  }
+}
+
+internal fn places_in(trays: [Tray]) -> Map<Str, Place> {
+  claim if are_listed_once(trays) { are_places(result, trays) }
+  claim never panics
+
+  var places = Map<Str, Place>()
+  for done, tray in trays {
+    invariant if are_listed_once(trays) { are_places(places, trays[..done]) }
+
+    for at, letter in tray.letters {
+      invariant if are_listed_once(trays) {
+        are_places(places, trays[..done]) and every earlier in 0..at {
+          places.get(tray.letters[earlier].id) == Place { tray: done, letter: earlier }
+        }
+      }
+
+      places[letter.id] = Place { tray: done, letter: at }
+    }
+  }
+
+  places
+}
 
 // Fails with the first rule that the trays break.
 pub fn check_trays(tariff: Tariff, trays: [Tray]) {

@@ -6,7 +6,7 @@ import ./areas { Name, is_ordered, parent_serves, rank }
 import ./load { Load, Piece, weight_of }
 import ./mailing {
   Letter, Tray, can_deliver, counts_every_letter, is_mailable, is_sound, is_under_label,
-  is_within_capacity, letter_count, letters_in,
+  is_within_capacity, letter_count, letters_in, lies_at, starts_at,
 }
 import ./station { Station, copies, users }
 import ./tariff { Count, Tariff }

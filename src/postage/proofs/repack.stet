@@ -76,11 +76,6 @@ spec fn share(letters: [Letter], first: Int, piece: Piece) -> Int {
   if 0 <= at < letters.size and letters[at].weight == piece.weight { 1 } else { 0 }
 }
 
-spec fn starts_at(part: [Letter], first: Int, letters: [Letter]) -> Bool {
-  0 <= first <= letters.size - part.size
-    and every at, letter in part { letters[first + at] == letter }
-}
-
 spec fn is_standing(stations: Stations, tray: Tray, first: Int) -> Bool {
   loads = standing_at(stations, tray.area)
   users(loads, tray.id) > 0
@@ -193,22 +188,6 @@ proof fn parent_takes(load: Load, area: Str, parent: Str, tariff: Tariff, letter
   prove every piece in load.pieces { is_served(piece, parent, tariff, letters) } by {
     parent_serves(tariff.hierarchy, area, parent, letters[piece.position].postal_code)
   }
-}
-
-proof fn lies_at(trays: [Tray], at: Int) {
-  require 0 <= at < trays.size
-  claim starts_at(
-    trays[at].letters,
-    letter_count(trays[..at]),
-    trays.flat_map(tray => tray.letters),
-  )
-
-  counts_every_letter(trays[..at])
-  flat_map_join(trays[..at], trays[at..], tray => tray.letters)
-  prove trays.flat_map(tray => tray.letters)
-    == trays[..at].flat_map(tray => tray.letters)
-      + trays[at].letters
-      + trays[at + 1..].flat_map(tray => tray.letters)
 }
 
 proof fn still_standing(after: Stations, before: Stations, tray: Tray, first: Int) {
