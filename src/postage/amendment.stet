@@ -5,6 +5,7 @@ part proofs/amendment
 import ./changes {
   is_edited, is_withdrawn, are_edited, Change, apply_changes, can_be_made, net_changes,
 }
+import ./following { labels_follow, labels_in_turn, labels_stay }
 import ./instructions { Instruction, change_instructions, packing_instructions }
 import ./mailing {
   Letter, Tray, check_trays, counts_every_letter, is_mailable, is_under_label, letter_count,
@@ -71,6 +72,8 @@ pub fn amend(tariff: Tariff, trays: [Tray], changes: [Change]) -> Amendment {
       and settles(result.settlement, result.paid.postage, result.amended.postage)
   }
 
+  claim if succeeds { labels_follow(result.instructions, trays, result.trays) }
+
   check_trays(tariff, trays)
   edited = apply_changes(tariff, trays, changes)
   proof edits_can_be_repacked(tariff, trays, changes, edited)
@@ -78,8 +81,15 @@ pub fn amend(tariff: Tariff, trays: [Tray], changes: [Change]) -> Amendment {
   prove is_repacking(tariff, trays, edited, repacked)
   if not passes_audit(tariff, trays, edited, repacked) { panic("the repacking breaks a rule") }
 
-  instructions =
-    change_instructions(trays, net_changes(changes)) + packing_instructions(edited, repacked)
+  changing = change_instructions(trays, net_changes(changes))
+  packing = packing_instructions(edited, repacked)
+  proof {
+    labels_stay(changing)
+    labels_in_turn(changing, packing)
+  }
+
+  instructions = changing + packing
+
   proof both_totals_fit(tariff, trays, changes, edited, repacked)
   paid = statement_of(tariff, trays)
   amended = statement_of(tariff, repacked)

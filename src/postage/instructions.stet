@@ -1,6 +1,12 @@
 // Tells staff how to get from the trays that they have to the repacked ones.
+part proofs/instructions
+
 import ./areas { Name }
 import ./changes { NetChange }
+import ./following {
+  Label, are_for_letters, label_after, label_in, labels_follow, labels_in_turn, labels_stay,
+  next_label,
+}
 import ./mailing { Tray }
 
 // Instructions come in the order of these cases, apart from the first three, which are together so
@@ -17,6 +23,8 @@ pub type Instruction =
   | retire(tray: Name)  // The tray is empty, and leaves the mailing.
 
 internal fn change_instructions(trays: [Tray], net: Map<Text, NetChange>) -> List<Instruction> {
+  claim are_for_letters(result)
+
   var steps = List<Instruction>()
   for tray in trays {
     for letter in tray.letters {
@@ -39,25 +47,77 @@ internal fn change_instructions(trays: [Tray], net: Map<Text, NetChange>) -> Lis
 
 // Only compares the two lists, so a letter that the repacking moved twice is handled once.
 internal fn packing_instructions(edited: [Tray], repacked: [Tray]) -> List<Instruction> {
-  old_labels = Map.of(edited, tray => (tray.id, tray.area))
-  new_labels = Map.of(repacked, tray => (tray.id, tray.area))
-  var starts = List<Instruction>(), relabels = List<Instruction>()
-  for tray in repacked {
-    match old_labels.get(tray.id) {
-      none => starts.push(:start_tray(tray.id, tray.area))
-      some(area) => if area != tray.area { relabels.push(:relabel(tray.id, area, tray.area)) }
+  proved require edited.all_distinct(tray => tray.id) and repacked.all_distinct(tray => tray.id)
+  claim labels_follow(result, edited, repacked)
+
+  old_labels = labels_of(edited)
+  new_labels = labels_of(repacked)
+  starting = tray_steps(:start, old_labels, new_labels)
+  moving = moves(edited, repacked, new_labels)
+  relabeling = tray_steps(:relabel, old_labels, new_labels)
+  retiring = tray_steps(:retire, old_labels, new_labels)
+  proof {
+    labels_stay(moving)
+    labels_in_turn(starting, moving)
+    labels_in_turn(starting + moving, relabeling)
+    labels_in_turn(starting + moving + relabeling, retiring)
+  }
+
+  starting + moving + relabeling + retiring
+}
+
+// The area on each tray, by the tray's id.
+type Labels = Map<Name, Name>
+
+fn labels_of(trays: [Tray]) -> Labels {
+  proved require trays.all_distinct(tray => tray.id)
+  claim every id: Name {
+    label_in(trays, id)
+      == if result.get(id) is some(area) { Label.labeled(area) } else { Label.unused }
+  }
+
+  claim every tray in trays { result.has(tray.id) }
+
+  Map.of(trays, tray => (tray.id, tray.area))
+}
+
+type Stage = start | relabel | retire
+
+// Returns what has to be done to the tray itself at this stage, if anything.
+fn tray_step(stage: Stage, id: Name, old_labels: Labels, new_labels: Labels) -> Instruction? {
+  match (stage, old_labels.get(id), new_labels.get(id)) {
+    (:start, none, some(area)) => :start_tray(id, area)
+    (:relabel, some(was), some(area)) if was != area => :relabel(id, was, area)
+    (:retire, some(_), none) => :retire(id)
+    else => none
+  }
+}
+
+fn tray_steps(stage: Stage, old_labels: Labels, new_labels: Labels) -> List<Instruction> {
+  claim every id: Name {
+    does_only(result, tray_step(stage, id, old_labels, new_labels), id)
+  }
+
+  trays = if stage is :retire { old_labels } else { new_labels }
+  var steps = List<Instruction>()
+  for tray, _ in trays {
+    invariant every id: Name {
+      does_only(
+        steps,
+        if _rest.has(id) { none } else { tray_step(stage, id, old_labels, new_labels) },
+        id,
+      )
     }
+
+    if tray_step(stage, tray, old_labels, new_labels) is some(step) { steps.push(step) }
   }
 
-  var retirements = List<Instruction>()
-  for tray in edited {
-    if not new_labels.has(tray.id) { retirements.push(:retire(tray.id)) }
-  }
-
-  starts + moves(edited, repacked, new_labels) + relabels + retirements
+  steps
 }
 
 fn moves(edited: [Tray], repacked: [Tray], new_labels: Map<Name, Name>) -> List<Instruction> {
+  claim are_for_letters(result)
+
   var holders = Map<Text, Int>()
   for at, tray in repacked {
     for letter in tray.letters { holders[letter.id] = at }
