@@ -2,19 +2,16 @@
 // instructions for repacking it, the amended statement and the balance or refund.
 part proofs/amendment
 
-import ./changes {
-  is_edited, is_withdrawn, are_edited, Change, apply_changes, can_be_made, net_changes,
-}
-import ./following { labels_follow, labels_in_turn, labels_stay }
+import ./changes { Change, apply_changes, can_be_made, net_changes }
+import ./following { labels_follow, letters_follow }
 import ./instructions { Instruction, change_instructions, packing_instructions }
 import ./mailing {
-  Letter, Tray, check_trays, counts_every_letter, is_mailable, is_under_label, letter_count,
-  letters_in, Place, are_places, are_listed_once, distinct_ids_are_listed_once, places_in,
+  Letter, Place, Tray, check_trays, is_mailable, is_under_label, letter_count, letters_in,
+  places_in,
 }
-import ./repack { can_be_mailed, can_be_repacked, repack }
+import ./repack { repack }
 import ./statement {
-  Settlement, Statement, can_total, total_fits, total_postage, is_statement_of, settle, settles,
-  statement_of,
+  Settlement, Statement, can_total, is_statement_of, settle, settles, statement_of,
 }
 import ./tariff { Tariff }
 
@@ -72,7 +69,10 @@ pub fn amend(tariff: Tariff, trays: [Tray], changes: [Change]) -> Amendment {
       and settles(result.settlement, result.paid.postage, result.amended.postage)
   }
 
-  claim if succeeds { labels_follow(result.instructions, trays, result.trays) }
+  claim if succeeds {
+    labels_follow(result.instructions, trays, result.trays)
+      and letters_follow(result.instructions, changes, trays, result.trays)
+  }
 
   check_trays(tariff, trays)
   edited = apply_changes(tariff, trays, changes)
@@ -81,20 +81,35 @@ pub fn amend(tariff: Tariff, trays: [Tray], changes: [Change]) -> Amendment {
   prove is_repacking(tariff, trays, edited, repacked)
   if not passes_audit(tariff, trays, edited, repacked) { panic("the repacking breaks a rule") }
 
-  changing = change_instructions(trays, net_changes(changes))
-  packing = packing_instructions(edited, repacked)
-  proof {
-    labels_stay(changing)
-    labels_in_turn(changing, packing)
-  }
-
-  instructions = changing + packing
-
+  instructions = instructions_for(tariff, trays, changes, edited, repacked)
   proof both_totals_fit(tariff, trays, changes, edited, repacked)
   paid = statement_of(tariff, trays)
   amended = statement_of(tariff, repacked)
   settlement = settle(paid.postage, amended.postage)
   Amendment { instructions, trays: repacked, paid, amended, settlement }
+}
+
+fn instructions_for(
+  tariff: Tariff,
+  trays: [Tray],
+  changes: [Change],
+  edited: [Tray],
+  repacked: [Tray],
+) -> List<Instruction> {
+  proved require is_mailable(tariff, trays) and can_be_made(tariff, trays, changes)
+  proved require is_editing(tariff, trays, changes, edited)
+    and is_repacking(tariff, trays, edited, repacked)
+  claim succeeds
+    and labels_follow(result, trays, repacked)
+    and letters_follow(result, changes, trays, repacked)
+  claim never panics
+
+  proof ready_for_instructions(tariff, trays, changes, edited, repacked)
+  net = net_changes(changes)
+  changing = change_instructions(trays, net)
+  packing = packing_instructions(edited, repacked)
+  proof one_after_the_other(changing, packing, net, tariff, trays, changes, edited, repacked)
+  changing + packing
 }
 
 // `repack` is proved to pass this. It still runs, since `stet build` and `stet test` don't check

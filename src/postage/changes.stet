@@ -98,7 +98,7 @@ pub spec fn can_be_made(tariff: Tariff, trays: [Tray], changes: [Change]) -> Boo
     }
 }
 
-spec fn sums_up(net: Map<Text, NetChange>, changes: [Change]) -> Bool {
+internal spec fn sums_up(net: Map<Text, NetChange>, changes: [Change]) -> Bool {
   every id: Text {
     change = net.get(id) else NetChange {}
     change.is_withdrawn == is_withdrawn(changes, id)

@@ -4,10 +4,10 @@ part proofs/instructions
 import ./areas { Name }
 import ./changes { NetChange }
 import ./following {
-  Label, are_for_letters, label_after, label_in, labels_follow, labels_in_turn, labels_stay,
-  next_label,
+  Handling, handling_after, letter_stays, letters_in_turn, moved, Label, are_for_letters,
+  label_after, label_in, labels_follow, labels_in_turn, labels_stay, next_label,
 }
-import ./mailing { Tray }
+import ./mailing { Letter, Place, Tray, are_listed_once, are_places, holds, places_in }
 
 // Instructions come in the order of these cases, apart from the first three, which are together so
 // that each tray is searched once. Two full trays may swap letters, so the letters of every `move`
@@ -23,32 +23,65 @@ pub type Instruction =
   | retire(tray: Name)  // The tray is empty, and leaves the mailing.
 
 internal fn change_instructions(trays: [Tray], net: Map<Text, NetChange>) -> List<Instruction> {
-  claim are_for_letters(result)
+  proved require are_listed_once(trays) and have_few_pages(trays, net)
+  claim are_for_letters(result) and make_changes(result, trays, net)
+  claim never panics
 
   var steps = List<Instruction>()
-  for tray in trays {
-    for letter in tray.letters {
-      change = net.get(letter.id) else continue
-      if change.is_withdrawn {
-        steps.push(:withdraw(tray.id, letter.id))
-        continue
-      }
+  for done, tray in trays {
+    invariant are_for_letters(steps)
+      and make_changes(steps, trays[..done], net)
+      and touch_only(steps, trays[..done])
 
-      // Even with the same postal code, the street may be new.
-      if change.postal_code is some(code) { steps.push(:readdress(tray.id, letter.id, code)) }
-      if change.pages > 0 {
-        steps.push(:add_pages(tray.id, letter.id, Int(change.pages)))
-      }
-    }
+    more = changes_in(tray, net)
+    proof letters_in_turn(steps, more)
+    steps.append(more)
   }
 
+  steps
+}
+
+fn changes_in(tray: Tray, net: Map<Text, NetChange>) -> List<Instruction> {
+  proved require tray.letters.all_distinct(letter => letter.id) and have_few_pages([tray], net)
+  claim are_for_letters(result) and change_only(result, tray.id, tray.letters, net)
+  claim never panics
+
+  var steps = List<Instruction>()
+  for done, letter in tray.letters {
+    invariant are_for_letters(steps) and change_only(steps, tray.id, tray.letters[..done], net)
+
+    more = changes_to(tray.id, letter.id, net.get(letter.id) else continue)
+    proof letters_in_turn(steps, more)
+    steps.append(more)
+  }
+
+  steps
+}
+
+fn changes_to(tray: Name, letter: Name, change: NetChange) -> List<Instruction> {
+  proved require change.is_withdrawn or 0 <= change.pages <= Int.max_value()
+  claim are_for_letters(result)
+  claim handling_after(result, letter, Handling { tray }) == changed(tray, change)
+  claim every id: Name { id == letter or ignore(result, id) }
+  claim never panics
+
+  if change.is_withdrawn { return [:withdraw(tray, letter)] }
+
+  // Even with the same postal code, the street may be new.
+  var steps = List<Instruction>()
+  if change.postal_code is some(code) { steps.push(:readdress(tray, letter, code)) }
+  if change.pages > 0 { steps.push(:add_pages(tray, letter, Int(change.pages))) }
   steps
 }
 
 // Only compares the two lists, so a letter that the repacking moved twice is handled once.
 internal fn packing_instructions(edited: [Tray], repacked: [Tray]) -> List<Instruction> {
   proved require edited.all_distinct(tray => tray.id) and repacked.all_distinct(tray => tray.id)
-  claim labels_follow(result, edited, repacked)
+  proved require are_listed_once(edited)
+    and are_listed_once(repacked)
+    and are_all_in(edited, repacked)
+  claim labels_follow(result, edited, repacked) and pack(result, edited, repacked)
+  claim never panics
 
   old_labels = labels_of(edited)
   new_labels = labels_of(repacked)
@@ -58,6 +91,7 @@ internal fn packing_instructions(edited: [Tray], repacked: [Tray]) -> List<Instr
   retiring = tray_steps(:retire, old_labels, new_labels)
   proof {
     labels_stay(moving)
+    only_moves_matter(starting, moving, relabeling, retiring, edited, repacked)
     labels_in_turn(starting, moving)
     labels_in_turn(starting + moving, relabeling)
     labels_in_turn(starting + moving + relabeling, retiring)
@@ -94,6 +128,11 @@ fn tray_step(stage: Stage, id: Name, old_labels: Labels, new_labels: Labels) -> 
 }
 
 fn tray_steps(stage: Stage, old_labels: Labels, new_labels: Labels) -> List<Instruction> {
+  claim every step in result {
+    step is :start_tray(_, _) | :relabel(_, _, _)
+      or (stage is :retire and step is :retire(tray) and not new_labels.has(tray))
+  }
+
   claim every id: Name {
     does_only(result, tray_step(stage, id, old_labels, new_labels), id)
   }
@@ -115,30 +154,92 @@ fn tray_steps(stage: Stage, old_labels: Labels, new_labels: Labels) -> List<Inst
   steps
 }
 
-fn moves(edited: [Tray], repacked: [Tray], new_labels: Map<Name, Name>) -> List<Instruction> {
-  claim are_for_letters(result)
+fn moves(edited: [Tray], repacked: [Tray], new_labels: Labels) -> List<Instruction> {
+  proved require are_listed_once(edited)
+    and are_listed_once(repacked)
+    and are_all_in(edited, repacked)
+  proved require edited.all_distinct(tray => tray.id)
+    and every tray in repacked { new_labels.has(tray.id) }
+  claim are_for_letters(result) and pack(result, edited, repacked)
+  claim never panics
 
-  var holders = Map<Text, Int>()
-  for at, tray in repacked {
-    for letter in tray.letters { holders[letter.id] = at }
-  }
-
+  places = places_in(repacked)
   var picks = List<Instruction>(), rests = List<Instruction>()
-  for tray in edited {
-    var leaving = Map<Name, List<Name>>()
-    for letter in tray.letters {
-      to = repacked[holders[letter.id]].id
-      if to != tray.id { leaving.get_or_insert(to, []).push(letter.id) }
-    }
+  for done, tray in edited {
+    invariant are_moves(picks, rests, edited[..done], repacked)
 
-    // When a tray is emptied, its largest share can be tipped out without being picked.
-    var shares = leaving.entry_list().sorted_by(share => share.value.size)
-    if not new_labels.has(tray.id) and shares.pop() is some(largest) {
-      rests.push(:move_rest(tray.id, largest.key, largest.value.size))
-    }
-
-    for share in shares { picks.push(:move(tray.id, share.key, share.value)) }
+    (own_picks, own_rests) = moves_from(tray, repacked, places, not new_labels.has(tray.id))
+    proof more_moves(picks, rests, own_picks, own_rests, edited, done, repacked)
+    picks.append(own_picks)
+    rests.append(own_rests)
   }
 
+  proof letters_in_turn(picks, rests)
   picks + rests
+}
+
+// Returns the steps that pick letters out of a tray, and any that tips out the rest.
+fn moves_from(
+  tray: Tray,
+  repacked: [Tray],
+  places: Map<Str, Place>,
+  is_retired: Bool,
+) -> (List<Instruction>, List<Instruction>) {
+  proved require are_places(places, repacked) and are_all_in([tray], repacked)
+  proved require if is_retired {
+    every kept in repacked { kept.id != tray.id }
+  }
+
+  claim are_moves(result.0, result.1, [tray], repacked)
+  claim never panics
+
+  var shares = shares_of(tray, repacked, places)
+
+  // When a tray is emptied, its largest share can be tipped out without being picked.
+  var rests = List<Instruction>()
+  if is_retired and shares.pop() is some(largest) {
+    rests.push(:move_rest(tray.id, largest.key, largest.value.size))
+  }
+
+  (pick_out(tray.id, shares), rests)
+}
+
+// The letters that leave a tray for one other tray.
+type Share = MapEntry<Name, List<Name>>
+
+// Returns the smallest share first.
+fn shares_of(tray: Tray, repacked: [Tray], places: Map<Str, Place>) -> List<Share> {
+  proved require are_places(places, repacked) and are_all_in([tray], repacked)
+  claim are_shares(result, tray.id, tray.letters, repacked, places) and are_apart(result)
+  claim never panics
+
+  var leaving = Map<Name, List<Name>>()
+  for done, letter in tray.letters {
+    invariant every to, ids in leaving { are_bound_for(ids, to, tray.letters, repacked, places) }
+    invariant every earlier in tray.letters[..done] {
+      destination(repacked, places, earlier.id) is some(to)
+        and (to == tray.id or (leaving.get(to) is some(ids) and ids.has(earlier.id)))
+    }
+
+    holder = repacked[places[letter.id].tray].id
+    if holder != tray.id { leaving.get_or_insert(holder, []).push(letter.id) }
+  }
+
+  shares = leaving.entry_list()
+  prove are_shares(shares, tray.id, tray.letters, repacked, places)
+  shares.sorted_by(share => share.value.size)
+}
+
+fn pick_out(from: Name, shares: [Share]) -> List<Instruction> {
+  proved require are_apart(shares)
+  claim are_for_letters(result) and pick_only(result, from, shares)
+
+  var steps = List<Instruction>()
+  for done, share in shares {
+    invariant are_for_letters(steps) and pick_only(steps, from, shares[..done])
+
+    steps.push(:move(from, share.key, share.value))
+  }
+
+  steps
 }

@@ -69,6 +69,10 @@ pub spec fn is_mailable(tariff: Tariff, trays: [Tray]) -> Bool {
     and every tray in trays { is_sound(tariff, tray) }
 }
 
+pub spec fn holds(tray: Tray, id: Str) -> Bool {
+  any letter in tray.letters { letter.id == id }
+}
+
 pub spec fn is_under_label(trays: [Tray], area: Str, letter: Letter) -> Bool {
   any tray in trays { tray.area == area and tray.letters.has(letter) }
 }

@@ -1,6 +1,16 @@
 // Why each stage of `amend` gets what it needs from the one before.
 part of amendment
 
+import ../areas { Name }
+import ../changes { NetChange, is_edited, is_withdrawn, pages_added, sums_up }
+import ../following { are_for_letters, labels_in_turn, labels_stay, letters_in_turn }
+import ../instructions { are_all_in, make_changes, pack }
+import ../mailing {
+  are_listed_once, are_places, counts_every_letter, distinct_ids_are_listed_once, holds,
+}
+import ../repack { can_be_repacked }
+import ../statement { total_fits, total_postage }
+
 spec fn is_editing(tariff: Tariff, trays: [Tray], changes: [Change], edited: [Tray]) -> Bool {
   edited.size == trays.size
     and every at, tray in trays { is_edited(tariff, changes, tray, edited[at]) }
@@ -83,4 +93,70 @@ proof fn both_totals_fit(
   permutation_size(repacked.flat_map(tray => tray.letters), edited.flat_map(tray => tray.letters))
   total_fits(tariff, trays, letter_count(trays))
   total_fits(tariff, repacked, letter_count(trays))
+}
+
+proof fn ready_for_instructions(
+  tariff: Tariff,
+  trays: [Tray],
+  changes: [Change],
+  edited: [Tray],
+  repacked: [Tray],
+) {
+  require is_mailable(tariff, trays), can_be_made(tariff, trays, changes)
+  require is_editing(tariff, trays, changes, edited), is_repacking(tariff, trays, edited, repacked)
+  claim are_listed_once(trays), are_listed_once(edited), are_listed_once(repacked)
+  claim edited.all_distinct(tray => tray.id), are_all_in(edited, repacked)
+  claim every tray in trays {
+    every letter in tray.letters {
+      is_withdrawn(changes, letter.id) or pages_added(changes, letter.id) <= Int.max_value()
+    }
+  }
+
+  edits_can_be_repacked(tariff, trays, changes, edited)
+  distinct_ids_are_listed_once(trays)
+  distinct_ids_are_listed_once(edited)
+  distinct_ids_are_listed_once(repacked)
+  permutation_has_same_items(
+    repacked.flat_map(tray => tray.letters),
+    edited.flat_map(tray => tray.letters),
+  )
+}
+
+proof fn holds_the_rest(tariff: Tariff, changes: [Change], before: Tray, after: Tray, id: Name) {
+  require is_edited(tariff, changes, before, after)
+  claim holds(after, id) == (holds(before, id) and not is_withdrawn(changes, id))
+
+  kept = before.letters.filter(letter => not is_withdrawn(changes, letter.id))
+  prove every at, letter in after.letters { letter.id == kept[at].id }
+  prove holds(after, id) == any letter in kept { letter.id == id }
+}
+
+proof fn one_after_the_other(
+  changing: [Instruction],
+  packing: [Instruction],
+  net: Map<Text, NetChange>,
+  tariff: Tariff,
+  trays: [Tray],
+  changes: [Change],
+  edited: [Tray],
+  repacked: [Tray],
+) {
+  require is_editing(tariff, trays, changes, edited), sums_up(net, changes)
+  require are_for_letters(changing), make_changes(changing, trays, net)
+  require labels_follow(packing, edited, repacked), pack(packing, edited, repacked)
+  claim labels_follow(changing + packing, trays, repacked) by {
+    labels_stay(changing)
+    labels_in_turn(changing, packing)
+  }
+
+  claim letters_follow(changing + packing, changes, trays, repacked)
+
+  letters_in_turn(changing, packing)
+  prove every at, tray in edited {
+    every id: Name {
+      holds(tray, id) == (holds(trays[at], id) and not is_withdrawn(changes, id))
+    }
+  } by {
+    holds_the_rest(tariff, changes, trays[at], tray, id)
+  }
 }
