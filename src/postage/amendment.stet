@@ -58,6 +58,9 @@ pub fn amend(tariff: Tariff, trays: [Tray], changes: [Change]) -> Amendment {
 
   claim if succeeds { is_valid }
   claim if is_valid and can_total(tariff, letter_count(trays)) { succeeds }
+  claim never panics
+  claim terminates
+
   claim if succeeds {
     apply_changes(tariff, trays, changes) returns edited
       and is_repacking(tariff, trays, edited, result.trays)

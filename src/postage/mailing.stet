@@ -129,6 +129,7 @@ internal fn places_in(trays: [Tray]) -> Map<Str, Place> {
 // Fails with the first rule that the trays break.
 pub fn check_trays(tariff: Tariff, trays: [Tray]) {
   claim succeeds == is_mailable(tariff, trays)
+  claim if succeeds { letter_count(trays) <= Int.max_value() } by { counts_every_letter(trays) }
 
   if first_repeat(trays.map(tray => tray.id)) is some(id) { fail MailingProblem.repeated_tray(id) }
   if first_repeat(letters_in(trays).map(letter => letter.id)) is some(id) {

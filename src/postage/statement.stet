@@ -102,12 +102,14 @@ internal proof fn total_fits(tariff: Tariff, trays: [Tray], letters: Int) {
 
 internal fn statement_of(tariff: Tariff, trays: [Tray]) -> Statement {
   proved require every tray in trays { has_rates(tariff, tray) }
+  proved require letter_count(trays) <= Int.max_value()
+  claim never panics
   claim succeeds == (total_postage(tariff, trays) <= Int.max_value())
   claim if succeeds { is_statement_of(result, tariff, trays) }
 
   var lines = List<Line>(), total: Money = 0
   for done, tray in trays {
-    invariant total >= 0 and adds_up(lines, total)
+    invariant total >= 0 and adds_up(lines, total) and have_levels(tariff, lines)
     invariant total.units == total_postage(tariff, trays[..done])
     invariant every rate: Rate {
       letters_charged(lines, rate) == trays[..done].sum(other => letters_at(tariff, other, rate))
@@ -128,8 +130,18 @@ internal fn statement_of(tariff: Tariff, trays: [Tray]) -> Statement {
   Statement { lines, total, postage }
 }
 
+spec fn have_levels(tariff: Tariff, lines: [Line]) -> Bool {
+  every line in lines {
+    any level in tariff.levels { level.name == line.rate.level }
+  }
+}
+
 fn charge_tray(tariff: Tariff, tray: Tray, edit lines: List<Line>, edit total: Money) {
   proved require total >= 0 and adds_up(lines, total) and has_rates(tariff, tray)
+  proved require have_levels(tariff, lines)
+  proved require lines.sum(line => line.letters) + tray.letters.size <= Int.max_value()
+  claim never panics
+  claim have_levels(tariff, lines)
   claim succeeds == ((old total).units + tray_postage(tariff, tray) <= Int.max_value())
   claim if succeeds {
     every rate: Rate {
@@ -147,6 +159,8 @@ fn charge_tray(tariff: Tariff, tray: Tray, edit lines: List<Line>, edit total: M
   }
 
   for done, letter in tray.letters {
+    invariant total >= 0 and adds_up(lines, total) and have_levels(tariff, lines)
+    invariant lines.sum(line => line.letters) == (old lines).sum(line => line.letters) + done
     invariant every other: Rate {
       letters_charged(lines, other)
         == letters_charged(old lines, other) + tray.letters[..done].count(
@@ -157,6 +171,7 @@ fn charge_tray(tariff: Tariff, tray: Tray, edit lines: List<Line>, edit total: M
     rate = tariff.rate_of(tray.area, letter.weight) else panic("a checked letter has a rate")
     total = total.checked_add(rate.price) else fail PostageTooLarge {}
     if lines.find_where(line => line.rate == rate) is some(at) {
+      prove every line in lines { line.amount >= 0 }
       lines[at].letters += 1
       lines[at].amount += rate.price
     } else {

@@ -81,6 +81,7 @@ proof fn both_totals_fit(
     repacked.flat_map(tray => tray.letters),
     edited.flat_map(tray => tray.letters),
   )
+  claim letter_count(repacked) <= letter_count(trays)
   claim if can_total(tariff, letter_count(trays)) {
     max(total_postage(tariff, trays), total_postage(tariff, repacked)) <= Int.max_value()
   }
