@@ -66,6 +66,32 @@ pub spec fn others_need_more(areas: [Area], name: Str, code: Str, free: Int) -> 
   }
 }
 
+// Following the parents from this area comes to one that has none, within `limit` areas.
+pub spec fn reaches_top(areas: [Area], name: Str, limit: Int) -> Bool {
+  decreases limit
+
+  area = areas.first_where(listed => listed.name == name) else return false
+  limit > 0 and if area.parent is some(parent) { reaches_top(areas, parent, limit - 1) }
+}
+
+pub spec fn is_pattern(code: [u8]) -> Bool {
+  every at, c in code { c < 128 and (c == '?' or not code[..at].has('?')) }
+}
+
+pub spec fn have_valid_codes(areas: [Area]) -> Bool {
+  every at, area in areas {
+    area.codes.all_distinct(code => code) and every code in area.codes {
+      is_pattern(code) and every earlier in areas[..at] { not earlier.codes.has(code) }
+    }
+  }
+}
+
+pub spec fn form_a_hierarchy(areas: [Area]) -> Bool {
+  areas.all_distinct(area => area.name)
+    and have_valid_codes(areas)
+    and every area in areas { reaches_top(areas, area.name, areas.size) }
+}
+
 pub type Hierarchy {
   pub readonly listed: ProofOnly<List<Area>>,  // The areas as staff supplied them.
   areas: Map<Text, Area>,
@@ -80,19 +106,27 @@ pub type Hierarchy {
 type CodeIndex = Map<Int, Map<Text, Text>>
 
 pub fn Hierarchy.new(list: [Area]) -> Hierarchy {
+  claim if form_a_hierarchy(list) { succeeds }
   claim if succeeds { result.listed == list }
 
   areas = by_name(list)
+  prove every area in list {
+    reaches_top(list, area.name, list.size) == ends_within(areas, area.name, list.size)
+  } by {
+    same_parents(areas, list, area.name, list.size)
+  }
+
   narrowest_first = order_by_depth(areas)
   Hierarchy { listed: proof_only(list), areas, area_by_code: index_codes(list), narrowest_first }
 }
 
 fn by_name(list: [Area]) -> Map<Text, Area> {
-  claim if succeeds { is_by_name(result, list) }
+  claim succeeds == list.all_distinct(area => area.name)
+  claim if succeeds { is_by_name(result, list) and result.size == list.size }
 
   var areas = Map<Text, Area>()
   for done, area in list {
-    invariant is_by_name(areas, list[..done])
+    invariant is_by_name(areas, list[..done]) and areas.size == done
 
     if areas.has(area.name) { fail AreaProblem.repeated_area(area.name) }
     areas[area.name] = area
@@ -102,6 +136,7 @@ fn by_name(list: [Area]) -> Map<Text, Area> {
 }
 
 fn order_by_depth(areas: Map<Text, Area>) -> List<Text> {
+  claim if every name, _ in areas { ends_within(areas, name, areas.size) } { succeeds }
   claim if succeeds { is_narrowest_first(result, areas) }
 
   var depths = areas.keys().map(name => (name, depth(areas, name)))
@@ -116,10 +151,18 @@ fn order_by_depth(areas: Map<Text, Area>) -> List<Text> {
 
 // Counts the areas that are broader than this one.
 fn depth(areas: Map<Text, Area>, start: Str) -> Int {
+  proved require areas.has(start)
+  claim never panics
+  claim if ends_within(areas, start, areas.size) { succeeds }
   claim if succeeds { has_depth(areas, start, result) }
 
   var name = start
   for steps in 0..areas.size {
+    invariant areas.has(name)
+    invariant if ends_within(areas, start, areas.size) {
+      ends_within(areas, name, areas.size - steps)
+    }
+
     invariant every rest in 0..areas.size - steps {
       if has_depth(areas, name, rest) { has_depth(areas, start, steps + rest) }
     }
@@ -138,18 +181,21 @@ fn depth(areas: Map<Text, Area>, start: Str) -> Int {
 }
 
 fn index_codes(list: [Area]) -> CodeIndex {
+  claim if have_valid_codes(list) { succeeds }
   claim if succeeds { is_index_of(result, list) }
 
   var index: CodeIndex = Map()
   for done, area in list {
-    invariant has_only_listed(index, list)
+    invariant has_only_listed(index, list) and has_only_codes(index, list[..done], [])
     invariant every earlier in list[..done] { has_codes(index, earlier.name, earlier.codes) }
 
     for at, code in area.codes {
       invariant has_only_listed(index, list)
       invariant every earlier in list[..done] { has_codes(index, earlier.name, earlier.codes) }
       invariant has_codes(index, area.name, area.codes[..at])
+      invariant has_only_codes(index, list[..done], area.codes[..at])
 
+      proof has_its_own_entry(code)
       add_code(edit index, area.name, code)
     }
   }
@@ -158,9 +204,7 @@ fn index_codes(list: [Area]) -> CodeIndex {
 }
 
 fn add_code(edit index: CodeIndex, area: Str, code: Str) {
-  claim if succeeds {
-    is_well_formed(code) and entry(old index, code.size, fixed_part(code)) is none
-  }
+  claim succeeds == (is_well_formed(code) and entry(old index, code.size, fixed_part(code)) is none)
 
   claim if succeeds {
     every size: Int {

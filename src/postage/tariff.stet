@@ -1,7 +1,7 @@
 // The postal service's terms: the areas, the minimum and prices of each sort level, and what a tray
 // can hold.
 import json { Json }
-import ./areas { Area, Hierarchy, Name }
+import ./areas { Area, Hierarchy, Name, form_a_hierarchy }
 
 pub type Count = Int where it >= 1
 
@@ -71,7 +71,20 @@ pub spec fn has_level(levels: [Level], area: Area) -> Bool {
   }
 }
 
+pub spec fn fit_together(terms: Terms) -> Bool {
+  steps = terms.weight_steps
+  steps.size > 0
+    and (every at in 1..steps.size { steps[at - 1] < steps[at] })
+    and terms.levels.all_distinct(level => level.name)
+    and (every level in terms.levels { level.prices.size == steps.size })
+    and (every area in terms.areas { has_level(terms.levels, area) })
+    and form_a_hierarchy(terms.areas)
+}
+
 pub fn Tariff.new(terms: Terms) -> Tariff {
+  claim if fit_together(terms) { succeeds }
+  claim never panics
+  claim terminates
   claim if succeeds {
     result.capacity == terms.tray
       and result.page_weight == terms.page_weight

@@ -19,6 +19,24 @@ spec fn is_narrowest_first(order: [Text], areas: Map<Text, Area>) -> Bool {
     }
 }
 
+// This is `reaches_top`, for the areas by name.
+spec fn ends_within(areas: Map<Text, Area>, name: Str, limit: Int) -> Bool {
+  decreases limit
+
+  area = areas.get(name) else return false
+  limit > 0 and if area.parent is some(parent) { ends_within(areas, parent, limit - 1) }
+}
+
+proof fn same_parents(areas: Map<Text, Area>, list: [Area], name: Str, limit: Int) {
+  require is_by_name(areas, list)
+  decreases limit
+  claim reaches_top(list, name, limit) == ends_within(areas, name, limit)
+
+  if limit > 0 and areas.get(name)?.parent is some(parent) {
+    same_parents(areas, list, parent, limit - 1)
+  }
+}
+
 spec fn has_depth(areas: Map<Text, Area>, name: Str, steps: Int) -> Bool {
   decreases steps
 
@@ -120,6 +138,26 @@ spec fn has_only_listed(index: CodeIndex, list: [Area]) -> Bool {
 
 spec fn is_index_of(index: CodeIndex, list: [Area]) -> Bool {
   has_only_listed(index, list) and every area in list { has_codes(index, area.name, area.codes) }
+}
+
+spec fn has_only_codes(index: CodeIndex, list: [Area], more: [Name]) -> Bool {
+  every code: Name {
+    if is_well_formed(code) and entry(index, code.size, fixed_part(code)) is not none {
+      more.has(code) or any area in list { area.codes.has(code) }
+    }
+  }
+}
+
+proof fn has_its_own_entry(code: Name) {
+  claim if is_pattern(code) { is_well_formed(code) }
+  claim every other: Name {
+    if is_well_formed(code)
+        and is_well_formed(other)
+        and other.size == code.size
+        and fixed_part(other) == fixed_part(code) {
+      other == code
+    }
+  }
 }
 
 spec fn is_address(code: [u8]) -> Bool {
