@@ -156,6 +156,8 @@ pub fn Tariff.step_of(self, weight: Weight) -> Int? {
 
 // A letter can be mailed if it has a price, and an empty tray can hold it.
 pub fn Tariff.allows(self, weight: Weight) -> Bool {
+  claim result == (weight <= @capacity.weight and any limit in @weight_steps { weight <= limit })
+
   @step_of(weight) is not none and weight <= @capacity.weight
 }
 
