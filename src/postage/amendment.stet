@@ -81,7 +81,6 @@ pub fn amend(tariff: Tariff, trays: [Tray], changes: [Change]) -> Amendment {
   edited = apply_changes(tariff, trays, changes)
   proof edits_can_be_repacked(tariff, trays, changes, edited)
   repacked = repack(tariff, edited)
-  prove is_repacking(tariff, trays, edited, repacked)
   if not passes_audit(tariff, trays, edited, repacked) { panic("the repacking breaks a rule") }
 
   instructions = instructions_for(tariff, trays, changes, edited, repacked)

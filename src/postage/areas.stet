@@ -140,9 +140,6 @@ fn order_by_depth(areas: Map<Text, Area>) -> List<Text> {
   claim if succeeds { is_narrowest_first(result, areas) }
 
   var depths = areas.keys().map(name => (name, depth(areas, name)))
-  prove every name, _ in areas {
-    any entry in depths { entry.0 == name }
-  }
 
   depths.sort_by(entry => -entry.1)
   proof deepest_first(depths, areas)
@@ -167,12 +164,8 @@ fn depth(areas: Map<Text, Area>, start: Str) -> Int {
       if has_depth(areas, name, rest) { has_depth(areas, start, steps + rest) }
     }
 
-    prove if areas.get(name) is some(area) and area.parent is none { has_depth(areas, name, 0) }
     parent = areas[name].parent else return steps
     if not areas.has(parent) { fail AreaProblem.unknown_parent(name, parent) }
-    prove every rest in 0..areas.size {
-      if has_depth(areas, parent, rest) { has_depth(areas, name, rest + 1) }
-    }
 
     name = parent
   }
@@ -187,10 +180,8 @@ fn index_codes(list: [Area]) -> CodeIndex {
   var index: CodeIndex = Map()
   for done, area in list {
     invariant has_only_listed(index, list) and has_only_codes(index, list[..done], [])
-    invariant every earlier in list[..done] { has_codes(index, earlier.name, earlier.codes) }
 
     for at, code in area.codes {
-      invariant has_only_listed(index, list)
       invariant every earlier in list[..done] { has_codes(index, earlier.name, earlier.codes) }
       invariant has_codes(index, area.name, area.codes[..at])
       invariant has_only_codes(index, list[..done], area.codes[..at])
@@ -255,6 +246,7 @@ pub fn Hierarchy.narrowest_for(self, code: Str) -> Str? {
   proof matches_are_indexed(@area_by_code, @listed, code)
   same_length = try @area_by_code.get(code.size)
   for fixed in reverse 0..code.size + 1 {
+    // No code with fewer ?s matches.
     invariant every longer in fixed..code.size + 1 {
       entry(@area_by_code, code.size, code.first_bytes(longer)) is none
     }

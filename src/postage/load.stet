@@ -119,7 +119,6 @@ internal fn Load.fill_from(edit self, edit other: Load) {
   claim terminates
 
   while not other.is_empty() and @has_room(1, other.nth_lightest(0).weight) {
-    invariant is_transfer(self, other, old self, old other)
     invariant if all_fit { @has_room(other.size(), other.weight()) }
     decreases other.pieces.size
 
@@ -145,10 +144,8 @@ internal fn Load.pack(edit self, pieces: [Piece]) -> List<Piece> {
   claim never panics
 
   lightest_first = pieces.sorted_by(piece => piece.weight)
-  prove weight_of(lightest_first) == weight_of(pieces)
   var left_out = List<Piece>()
   for done, next in lightest_first {
-    invariant @is_same_tray(old self)
     invariant every piece: Piece {
       @pieces.count_of(piece) + left_out.count_of(piece)
         == (old @pieces).count_of(piece) + lightest_first[..done].count_of(piece)

@@ -145,7 +145,6 @@ fn first_repeat(ids: [Name]) -> Text? {
   var seen = Set<Text>()
   for at, id in ids {
     invariant every known in seen { ids[..at].has(known) }
-    invariant every earlier in 0..at { seen.has(ids[earlier]) }
 
     if seen.has(id) { return id }
     seen.add(id)

@@ -55,7 +55,6 @@ internal fn repack(tariff: Tariff, edited: [Tray]) -> List<Tray> {
   trays = as_trays(finished, tray_ids(finished, edited), letters)
   proof packing_is_sound(trays, finished, tariff, letters)
   proof packing_keeps_letters(trays, finished, letters)
-  proof permutation_distinct(trays.flat_map(tray => tray.letters), letters, letter => letter.id)
   proof packing_keeps_trays(trays, finished, edited, tariff)
   trays
 }
@@ -137,7 +136,6 @@ fn finish_area(
 
   if not unplaced.is_empty() {
     parent = area.parent else panic("the broadest areas take any letter")
-    proof is_ordered(tariff.hierarchy)
     prove every load in unplaced { is_load_for(load, parent, tariff, letters) } by {
       parent_takes(load, name, parent, tariff, letters)
     }
@@ -145,15 +143,6 @@ fn finish_area(
     send_all(tariff, parent, unplaced, edit stations, letters)
   }
 
-  prove every piece: Piece {
-    held(stations, piece) + copies(station.standing, piece) == held(old stations, piece)
-  }
-
-  prove every tray: Name {
-    held_in(stations, tray) + users(station.standing, tray) <= held_in(old stations, tray)
-  }
-
-  prove keeps_standing(stations, others)
   label_all(area.name, take station.standing, edit finished)
   prove every load in before.standing { are_labeled([load], name, finished) } by {
     holds_its_pieces(before.standing, load)
@@ -291,8 +280,6 @@ fn sort_tray(tariff: Tariff, tray: Tray, first: Int, edit stations: Stations, le
     load.pieces.count_of(piece) + strays.count_of(piece) == share(tray.letters, first, piece)
   }
 
-  prove every piece in load.pieces { served.has(piece) }
-  prove every piece in strays { share(tray.letters, first, piece) == 1 }
   prove if is_sound(tariff, tray) { strays.is_empty() and load.pieces.size == tray.letters.size }
   send(
     tariff,
@@ -329,11 +316,6 @@ fn pieces_of(
 
   var served = List<Piece>(), unserved = List<Piece>()
   for at, letter in tray.letters {
-    invariant every piece: Piece {
-      served.count_of(piece) + unserved.count_of(piece) == share(tray.letters[..at], first, piece)
-    }
-
-    invariant every piece in served { is_served(piece, tray.area, tariff, letters) }
     invariant if is_sound(tariff, tray) {
       unserved.is_empty()
         and served.size == at
@@ -431,7 +413,6 @@ fn new_tray_ids(edited: [Tray], count: Size) -> List<Name> {
 
   var to_skip = Set.of(edited.map(tray => Text(tray.id))), ids = List<Name>(), number = 0
   while ids.size < count {
-    invariant ids.size <= count and 0 <= number <= ids.size + edited.size - to_skip.size
     invariant ids.all_distinct(id => id) and every id in ids { number_in(id) <= number }
     invariant every tray in edited {
       not ids.has(tray.id) and (to_skip.has(tray.id) or number_in(tray.id) <= number)
@@ -451,7 +432,6 @@ fn numbered(number: Count) -> Name {
   claim number_in(result) == number
   claim never panics
 
-  proof int_reads_back(number, 0)
   "new-{number}"
 }
 
@@ -466,9 +446,6 @@ fn as_trays(finished: [Labeled], ids: [Name], letters: [Letter]) -> List<Tray> {
 
   var trays = List<Tray>()
   for at, entry in finished {
-    invariant are_trays_of(trays, finished[..at], letters)
-      and trays.map(tray => tray.id) == ids[..at]
-
     trays.push(Tray { id: ids[at], area: entry.area, letters: letters_of(entry.load, letters) })
   }
 

@@ -64,7 +64,6 @@ internal fn Station.place_waiting(edit self) -> List<Load> {
   trays_needed = @fewest_trays()
   var groups = replace(edit @waiting, [])
   groups.sort_by(group => (-group.size(), group.weight()))
-  prove is_progress(self, groups, old self, old @waiting)
   unplaced = @place_whole(Deque.of(groups), trays_needed)
 
   // A group is split up only as a last resort, since that's the most work for staff.
@@ -129,12 +128,7 @@ fn Station.spread(edit self, edit group: Load) {
   proved require @is_valid() and group.capacity == @capacity
   claim is_progress(self, [group], old self, [old group])
 
-  for at in 0..@standing.size {
-    invariant is_progress(self, [group], old self, [old group])
-      and @standing.size == old @standing.size
-
-    @standing[at].fill_from(edit group)
-  }
+  for at in 0..@standing.size { @standing[at].fill_from(edit group) }
 }
 
 // No fewer trays than this could hold all the letters that are here.
@@ -155,9 +149,7 @@ fn totals(loads: [Load]) -> (i128, i128) {
     and 0 <= result.1 <= loads.size * Int.max_value()
 
   var letters: i128 = 0, weight: i128 = 0
-  for done, load in loads {
-    invariant 0 <= letters <= done * Int.max_value() and 0 <= weight <= done * Int.max_value()
-
+  for load in loads {
     letters += load.size()
     weight += load.weight().units
   }
@@ -268,14 +260,7 @@ fn drop_empty_end(edit queue: Deque<Load>) {
 
   claim terminates
 
-  while queue.last() is some(last) and last.is_empty() {
-    invariant queue.size <= (old queue).size and queue.items() == (old queue).items()[..queue.size]
-    invariant every piece: Piece {
-      copies(queue.items(), piece) == copies((old queue).items(), piece)
-    }
-
-    _ = queue.pop_back()
-  }
+  while queue.last() is some(last) and last.is_empty() { _ = queue.pop_back() }
 }
 
 type Donor = queued(Int) | standing(Int)
@@ -307,22 +292,15 @@ fn Station.plan_top_up(self, group: Load, queue: Deque<Load>) -> TopUp? {
   // Each light letter leaves more room for the rest, so one that was too heavy is offered again.
   while plan.missing > 0 {
     invariant @is_plan(plan, group, queue.items()) and may_borrow >= 0
-    invariant plan.missing <= max(@minimum - group.size(), 0)
     decreases plan.missing
 
     was_missing = plan.missing
     for at in reverse 0..queue.size {
-      invariant @is_plan(plan, group, queue.items()) and plan.missing <= was_missing
-
       if plan.missing == 0 { break }
       _ = @ask(:queued(at), queue, edit plan, at_most: plan.missing)
     }
 
     for at in 0..@standing.size {
-      invariant @is_plan(plan, group, queue.items())
-        and plan.missing <= was_missing
-        and may_borrow >= 0
-
       at_most = min(plan.missing, may_borrow)
       if at_most == 0 { break }
       may_borrow -= @ask(:standing(at), queue, edit plan, at_most: at_most)

@@ -110,9 +110,7 @@ pub fn Tariff.new(terms: Terms) -> Tariff {
     minimums[level.name] = level.minimum
   }
 
-  for done, area in terms.areas {
-    invariant every checked in terms.areas[..done] { has_level(terms.levels, checked) }
-
+  for area in terms.areas {
     minimum = minimums.get(area.level) else fail TariffProblem.unknown_level(area.name, area.level)
 
     // Otherwise a group could be too small for every tray that serves it.

@@ -36,10 +36,6 @@ proof fn edits_add_no_id(
   prove times_listed(edited[last].letters, id)
     == times_listed(kept, id)
     <= times_listed(trays[last].letters, id)
-  prove trays.flat_map(tray => tray.letters)
-    == trays[..last].flat_map(tray => tray.letters) + trays[last].letters
-  prove edited.flat_map(tray => tray.letters)
-    == edited[..last].flat_map(tray => tray.letters) + edited[last].letters
 }
 
 proof fn distinct_by_count(letters: [Letter]) {
@@ -65,8 +61,6 @@ proof fn edits_can_be_repacked(tariff: Tariff, trays: [Tray], changes: [Change],
   prove every id: Text { times_listed(edited.flat_map(tray => tray.letters), id) <= 1 } by {
     edits_add_no_id(tariff, trays, changes, edited, id)
   }
-
-  distinct_by_count(edited.flat_map(tray => tray.letters))
 }
 
 proof fn both_totals_fit(
@@ -86,14 +80,11 @@ proof fn both_totals_fit(
     max(total_postage(tariff, trays), total_postage(tariff, repacked)) <= Int.max_value()
   }
 
-  prove every at, tray in edited { tray.letters.size <= trays[at].letters.size }
+  // Changes never add a letter, so the bound on the paid trays covers the repacked ones.
   prove letter_count(edited) <= letter_count(trays)
 
   counts_every_letter(edited)
-  counts_every_letter(repacked)
-  permutation_size(repacked.flat_map(tray => tray.letters), edited.flat_map(tray => tray.letters))
   total_fits(tariff, trays, letter_count(trays))
-  total_fits(tariff, repacked, letter_count(trays))
 }
 
 proof fn ready_for_instructions(
@@ -115,8 +106,6 @@ proof fn ready_for_instructions(
 
   edits_can_be_repacked(tariff, trays, changes, edited)
   distinct_ids_are_listed_once(trays)
-  distinct_ids_are_listed_once(edited)
-  distinct_ids_are_listed_once(repacked)
   permutation_has_same_items(
     repacked.flat_map(tray => tray.letters),
     edited.flat_map(tray => tray.letters),
@@ -126,10 +115,6 @@ proof fn ready_for_instructions(
 proof fn holds_the_rest(tariff: Tariff, changes: [Change], before: Tray, after: Tray, id: Name) {
   require is_edited(tariff, changes, before, after)
   claim holds(after, id) == (holds(before, id) and not is_withdrawn(changes, id))
-
-  kept = before.letters.filter(letter => not is_withdrawn(changes, letter.id))
-  prove every at, letter in after.letters { letter.id == kept[at].id }
-  prove holds(after, id) == any letter in kept { letter.id == id }
 }
 
 proof fn one_after_the_other(

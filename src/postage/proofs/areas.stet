@@ -68,15 +68,11 @@ proof fn deepest_first(depths: [(Text, Int)], areas: Map<Text, Area>) {
   claim is_narrowest_first(depths.map(item => item.0), areas)
 
   order = depths.map(item => item.0)
-  prove every at, name in order { areas.has(name) and rank(order, name) == at }
   prove every name, _ in areas { rank(order, name) < order.size }
   prove every name, area in areas {
     if area.parent is some(parent) { rank(order, name) < rank(order, parent) < order.size }
   } by {
     if area.parent is some(parent) {
-      prove has_depth(areas, name, depths[rank(order, name)].1)
-      prove has_depth(areas, parent, depths[rank(order, name)].1 - 1)
-      prove areas.has(parent)
       has_one_depth(areas, parent, depths[rank(order, name)].1 - 1, depths[rank(order, parent)].1)
     }
   }
@@ -170,12 +166,6 @@ proof fn matches_by_start(pattern: Str, code: Str) {
   claim matches(pattern, code)
     == (pattern.size == code.size
       and code.first_bytes(fixed_part(pattern).size) == fixed_part(pattern))
-
-  size = fixed_part(pattern).size
-  prove fixed_part(pattern).bytes == pattern.bytes[..size]
-  prove free_characters(pattern.bytes[..size]) == 0
-  prove free_characters(pattern.bytes[size..]) == pattern.size - size
-  prove if size <= code.size { code.first_bytes(size).bytes == code.bytes[..size] }
 }
 
 proof fn matches_are_indexed(index: CodeIndex, list: [Area], code: Str) {
@@ -205,8 +195,6 @@ proof fn longest_is_best(index: CodeIndex, list: [Area], code: Str, fixed: Int, 
   }
 
   start = code.first_bytes(fixed)
-  prove start.size == fixed
-  prove lists(list, name, code.size, start)
   if list.first_where(
     area => area.name == name
       and area.codes.any(pattern => pattern.size == code.size and fixed_part(pattern) == start)

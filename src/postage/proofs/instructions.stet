@@ -209,14 +209,7 @@ proof fn more_moves(
 
   letters_in_turn(picks, own_picks)
   letters_in_turn(rests, own_rests)
-  prove every letter in edited[done].letters { ignore(picks, letter.id) }
   prove deliver(picks + own_picks, rests + own_rests, edited[done], repacked)
-  prove every at in 0..done {
-    deliver(picks + own_picks, rests + own_rests, edited[at], repacked)
-  } by {
-    prove deliver(picks, rests, edited[at], repacked)
-    prove every letter in edited[at].letters { ignore(own_picks, letter.id) }
-  }
 }
 
 proof fn only_moves_matter(
@@ -253,7 +246,6 @@ proof fn only_moves_matter(
     now = handling_after(moving, id, was)
     letter_stays(starting, id, was)
     letter_stays(relabeling, id, now)
-    prove packs_one(now, was, id, edited, repacked)
     if now.tray is none or has_arrived(now, was, id, repacked) { letter_stays(retiring, id, now) }
   }
 }

@@ -21,11 +21,6 @@ internal proof fn lies_at(trays: [Tray], at: Int) {
   )
 
   counts_every_letter(trays[..at])
-  flat_map_join(trays[..at], trays[at..], tray => tray.letters)
-  prove trays.flat_map(tray => tray.letters)
-    == trays[..at].flat_map(tray => tray.letters)
-      + trays[at].letters
-      + trays[at + 1..].flat_map(tray => tray.letters)
 }
 
 internal proof fn distinct_ids_are_listed_once(trays: [Tray]) {
@@ -36,11 +31,5 @@ internal proof fn distinct_ids_are_listed_once(trays: [Tray]) {
     starts_at(tray.letters, letter_count(trays[..i]), trays.flat_map(other => other.letters))
   } by {
     lies_at(trays, i)
-  }
-
-  prove every j in 0..trays.size {
-    every i in 0..j {
-      letter_count(trays[..i]) + trays[i].letters.size <= letter_count(trays[..j])
-    }
   }
 }

@@ -184,7 +184,6 @@ proof fn parent_takes(load: Load, area: Str, parent: Str, tariff: Tariff, letter
   require is_load_for(load, area, tariff, letters), tariff.hierarchy.get(area)?.parent == parent
   claim is_load_for(load, parent, tariff, letters)
 
-  is_ordered(tariff.hierarchy)
   prove every piece in load.pieces { is_served(piece, parent, tariff, letters) } by {
     parent_serves(tariff.hierarchy, area, parent, letters[piece.position].postal_code)
   }
@@ -193,11 +192,4 @@ proof fn parent_takes(load: Load, area: Str, parent: Str, tariff: Tariff, letter
 proof fn still_standing(after: Stations, before: Stations, tray: Tray, first: Int) {
   require keeps_standing(after, before)
   claim if is_standing(before, tray, first) { is_standing(after, tray, first) }
-
-  was = standing_at(before, tray.area)
-  now = standing_at(after, tray.area)
-  prove now == was + now[was.size..]
-  prove every piece: Piece {
-    copies(now, piece) == copies(was, piece) + copies(now[was.size..], piece)
-  }
 }

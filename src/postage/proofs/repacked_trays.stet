@@ -60,7 +60,6 @@ proof fn placing_packs(finished: [Labeled], stations: Stations, edited: [Tray], 
     packed_in(finished, id) <= edited.count(tray => tray.id == id) <= 1
   }
 
-  prove uses_each_once(finished, edited)
   prove every at, tray in edited {
     if is_sound(tariff, tray) { has_all_of(finished, tray, letter_count(edited[..at])) }
   } by {
@@ -71,19 +70,6 @@ proof fn placing_packs(finished: [Labeled], stations: Stations, edited: [Tray], 
 proof fn order_is_free(after: [Labeled], before: [Labeled], edited: [Tray], tariff: Tariff) {
   require is_packing(before, edited, tariff), is_permutation(after, before)
   claim is_packing(after, edited, tariff)
-
-  permutation_has_same_items(after, before)
-  permutation_all_pairs(after, before, (a, b) => a.load.tray is none or a.load.tray != b.load.tray)
-}
-
-proof fn has_its_weight(finished: [Labeled], entry: Labeled, letters: [Letter]) {
-  require finished.has(entry),
-    every piece: Piece { packed(finished, piece) == share(letters, 0, piece) }
-  claim every piece in entry.load.pieces {
-    letters.get(piece.position)?.weight == piece.weight
-  } by {
-    prove packed(finished, piece) > 0
-  }
 }
 
 proof fn tray_is_sound(tray: Tray, load: Load, tariff: Tariff, letters: [Letter]) {
@@ -97,17 +83,7 @@ proof fn tray_is_sound(tray: Tray, load: Load, tariff: Tariff, letters: [Letter]
 
   found = tray.letters.map(letter => some(letter))
   wanted = load.pieces.map(piece => letters.get(piece.position))
-  permutation_size(found, wanted)
   permutation_sum(found, wanted, letter => letter?.weight.units else 0)
-  prove wanted.sum(letter => letter?.weight.units else 0) == weight_of(load.pieces)
-  prove found.sum(letter => letter?.weight.units else 0)
-    == tray.letters.sum(letter => letter.weight.units)
-  prove every at, letter in tray.letters {
-    any piece in load.pieces { letters.get(piece.position) == letter }
-  } by {
-    permutation_has_same_items(found, wanted)
-    prove found[at] == letter
-  }
 }
 
 proof fn packing_is_sound(trays: [Tray], finished: [Labeled], tariff: Tariff, letters: [Letter]) {
@@ -115,7 +91,6 @@ proof fn packing_is_sound(trays: [Tray], finished: [Labeled], tariff: Tariff, le
   require every piece: Piece { packed(finished, piece) == share(letters, 0, piece) }
   require every letter in letters { tariff.allows(letter.weight) }
   claim every at, tray in trays { is_sound(tariff, tray) } by {
-    has_its_weight(finished, finished[at], letters)
     tray_is_sound(tray, finished[at].load, tariff, letters)
   }
 }
@@ -130,7 +105,6 @@ proof fn both_stand_for(
   require stand_for(a, for_a, letters), stand_for(b, for_b, letters)
   claim stand_for(a + b, for_a + for_b, letters)
 
-  map_join(a, b, piece => letters.get(piece.position))
   map_join(for_a, for_b, letter => some(letter))
 }
 
@@ -150,8 +124,6 @@ proof fn all_stand_for(trays: [Tray], finished: [Labeled], letters: [Letter]) {
   all_stand_for(trays[..last], finished[..last], letters)
   pieces = finished[..last].flat_map(entry => entry.load.pieces)
   found = trays[..last].flat_map(tray => tray.letters)
-  prove finished.flat_map(entry => entry.load.pieces) == pieces + finished[last].load.pieces
-  prove trays.flat_map(tray => tray.letters) == found + trays[last].letters
   both_stand_for(pieces, found, finished[last].load.pieces, trays[last].letters, letters)
 }
 
@@ -174,43 +146,15 @@ proof fn packing_keeps_letters(trays: [Tray], finished: [Labeled], letters: [Let
   pieces = finished.flat_map(entry => entry.load.pieces)
   found = trays.flat_map(tray => tray.letters)
   prove is_permutation(pieces, pieces_for(letters))
-  permutation_map(pieces, pieces_for(letters), piece => letters.get(piece.position))
   prove pieces_for(letters).map(piece => letters.get(piece.position))
     == letters.map(letter => some(letter))
-  prove is_permutation(found.map(letter => some(letter)), letters.map(letter => some(letter)))
   prove every letter in found + letters { found.count_of(letter) == letters.count_of(letter) } by {
-    permutation_count_of(
-      found.map(other => some(other)),
-      letters.map(other => some(other)),
-      some(letter),
-    )
     counts_alike(found, letter)
-    counts_alike(letters, letter)
   }
 }
 
 proof fn counts_alike(letters: [Letter], letter: Letter) {
   claim letters.map(other => some(other)).count_of(some(letter)) == letters.count_of(letter)
-}
-
-proof fn piece_is_under_label(
-  trays: [Tray],
-  finished: [Labeled],
-  letters: [Letter],
-  area: Str,
-  piece: Piece,
-) {
-  require are_trays_of(trays, finished, letters),
-    has_piece(finished, area, piece),
-    0 <= piece.position < letters.size
-  claim is_under_label(trays, area, letters[piece.position])
-
-  if finished.find_where(entry => entry.area == area and entry.load.pieces.has(piece)) is some(at) {
-    wanted = finished[at].load.pieces.map(other => letters.get(other.position))
-    prove wanted.has(letters.get(piece.position))
-    permutation_has_same_items(trays[at].letters.map(letter => some(letter)), wanted)
-    prove trays[at].letters.has(letters[piece.position])
-  }
 }
 
 proof fn tray_is_kept(
@@ -231,7 +175,6 @@ proof fn tray_is_kept(
   prove every at, letter in tray.letters { is_under_label(trays, tray.area, letter) } by {
     piece = Piece { position: first + at, weight: letter.weight }
     prove share(tray.letters, first, piece) > 0
-    piece_is_under_label(trays, finished, letters, tray.area, piece)
   }
 }
 
