@@ -32,8 +32,7 @@ spec fn keeps_labels(original: [Tray], edited: [Tray], repacked: [Tray]) -> Bool
   }
 }
 
-// Such a tray may lend its spare letters, but only to one with the same label, and so the same
-// prices.
+// Such a tray may lend its spare letters, but only to one with the same label and prices.
 spec fn keeps_rates(original: [Tray], edited: [Tray], repacked: [Tray]) -> Bool {
   every at, before in original {
     if edited.get(at) == before {

@@ -1,5 +1,5 @@
-// What it means to follow instructions, told for one tray or one letter at a time. Only claims use
-// this.
+// What it means to follow instructions, told for one tray or one letter at a time.
+// Only claims use this.
 import ./areas { Name }
 import ./changes { Change, is_withdrawn, last_address, pages_added }
 import ./instructions { Instruction }

@@ -3,10 +3,6 @@ part proofs/instructions
 
 import ./areas { Name }
 import ./changes { NetChange }
-import ./following {
-  Handling, handling_after, letter_stays, letters_in_turn, moved, Label, are_for_letters,
-  label_after, label_in, labels_follow, labels_in_turn, labels_stay, next_label,
-}
 import ./mailing { Letter, Place, Tray, are_listed_once, are_places, holds, places_in }
 
 // Instructions come in the order of these cases, apart from the first three, which are together so

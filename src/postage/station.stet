@@ -1,8 +1,8 @@
 // Decides which letters can travel in trays labeled with one area.
 part proofs/station
 
-import ./load { Load, Piece, one_more }
 import ./areas { Name }
+import ./load { Load, Piece, one_more }
 import ./tariff { Capacity, Count, Mass }
 
 internal data Station {

@@ -1,6 +1,11 @@
 // What each group of instructions does.
 part of instructions
 
+import ../following {
+  Handling, Label, are_for_letters, handling_after, label_after, label_in, labels_follow,
+  labels_in_turn, labels_stay, letter_stays, letters_in_turn, moved, next_label,
+}
+
 // To this tray, the steps do what the one step does, or nothing if there's none.
 spec fn does_only(steps: [Instruction], step: Instruction?, id: Name) -> Bool {
   every label: Label {

@@ -1,6 +1,13 @@
 // Where the pieces and trays are at each stage of a repacking.
 part of repack
 
+import ../areas { is_ordered, parent_serves, rank }
+import ../load { weight_of }
+import ../mailing {
+  can_deliver, counts_every_letter, is_within_capacity, letter_count, lies_at, starts_at,
+}
+import ../station { copies, users }
+
 spec fn is_served(piece: Piece, area: Str, tariff: Tariff, letters: [Letter]) -> Bool {
   letters.get(piece.position) is some(letter) and tariff.hierarchy.serves(area, letter.postal_code)
 }
