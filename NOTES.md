@@ -17,10 +17,12 @@
 2. Every letter is in a tray that serves its address.
 3. No tray claims a discount with fewer letters than its minimum.
 4. No tray holds more letters or more weight than it can.
-5. A tray that neither loses, gains nor changes a letter keeps its label and its rates.
-6. The statement charges each letter once, at its tray's rate, and what was paid plus the balance,
-   or less the refund, is the amended postage.
+5. A tray that neither loses, gains nor changes a letter keeps its label and its rates. If no
+   change touches a tray, its letters keep their prices, even those that it lends to another.
+6. The statement charges each letter once, on the line for its tray's level and its weight step, and
+   what was paid plus the balance, or less the refund, is the amended postage.
 7. Staff who follow the instructions end up with the trays that the statement describes.
+8. A valid mailing with valid changes gets an answer, unless its postage is too large to add up.
 
 ## Other rules that a user would notice
 Changes:

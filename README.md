@@ -68,23 +68,46 @@ few moves, but doesn't search for the cheapest possible sort.
 
 ## What's proved, checked and tested
 
-**Proved,** for every amendment that's returned:
-- Before repacking, just the withdrawn letters are removed. Each other letter has its last address,
-  and the weight of all its extra pages.
-- Both statements charge each letter once, at the rate that was looked up for its tray and weight.
-  Their lines add up to their totals, which are rounded to the nearest cent.
-- What was paid, plus the balance or less the refund, is the amended postage.
+The proofs cover the library, from the `Terms`, trays and changes that it's given to the `Amendment`
+that it returns. They rely on the claims of Stet's standard library, and on memory not running out.
+The main claims are on `amend`, in [src/postage/amendment.stet](src/postage/amendment.stet).
 
-**Checked on every call.** The repacking itself isn't proved. Its answer is audited, and a wrong one
-would panic instead of being returned. It's proved that an answer which passes has these properties:
-- Every remaining letter is in exactly one tray that serves its address, and there are no others.
+**Proved of every call:**
+- Terms that fit together are accepted as a tariff.
+- Trays that meet the postal rules, with changes that can be made, get an amendment, as long as all
+  the letters would cost under 900 trillion at the tariff's highest price. Trays that break a rule
+  and changes that can't be made are refused.
+- Making a tariff and amending a mailing always end, and never panic.
+
+**Proved of the lookups,** against the terms as they were given:
+- An address belongs to the area that matches it with the fewest `?`s, and is served by just that
+  area and those above it.
+- A label has the minimum and prices of its area's level, and a letter pays the price of the
+  lightest step that allows its weight.
+
+**Proved of every amendment:**
+- Just the withdrawn letters are removed. Each other letter has its last address and the weight of
+  all its extra pages, and is in exactly one tray, which serves it. There are no other letters.
 - No tray is below its minimum or above its capacity.
-- A tray with no withdrawn or changed letter is still in use, with the same label.
+- A tray with no withdrawn or changed letter is still in use, with the same label. Each of its
+  letters is still in a tray with that label, and so has the same price.
+- In both statements, every letter has a rate, and is counted once, on the one line for its level
+  and weight step. The lines add up to the total, which is rounded to the nearest cent.
+- What was paid, plus the balance or less the refund, is the amended postage.
+- Following the `instructions` in order withdraws and changes the right letters, leaves each other
+  letter in its repacked tray, and leaves just those trays in use, with their labels. No step looks
+  for a letter in the wrong tray, or removes a tray that still holds one.
+
+**Also checked on every call.** The repacked trays are audited against the rules on letters,
+minimums, capacity and untouched trays. It's proved that they pass, so the audit only matters in a
+build whose proofs weren't run, where a wrong answer would panic.
 
 **Only tested:**
-- The lookups that all of the above rely on: which areas serve a postal code, and a label's minimum
-  and prices. So is which line of a statement a letter is counted on.
-- That valid input is accepted, and that the repacking passes its audit.
-- That following the instructions gives the repacked trays, and that no letter moves to a broader
-  area past a tray with room for it.
-- Checking the tariff, reading and writing the files, and printing the report.
+- Reading and writing the files, and printing the report. The printed sentences are read back and
+  followed, on random mailings and on ones of 200,000 letters.
+- That an instruction names no unknown letter, that a tray is started before letters are moved to
+  it, and the count in "move the remaining 3 letters".
+- Which of the valid repackings is chosen: for instance, that no letter moves to a broader area past
+  a tray with room for it, and how many letters a tray may borrow.
+- That each kind of bad tariff is refused, the reason that a refusal gives, and the order of a
+  statement's lines.
