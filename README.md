@@ -69,7 +69,8 @@ few moves, but doesn't search for the cheapest possible sort.
 ## What's proved, checked and tested
 
 The proofs cover the library, from the `Terms`, trays and changes that it's given to the `Amendment`
-that it returns. They rely on the claims of Stet's standard library, and on memory not running out.
+that it returns. They rely on the claims of Stet's standard library, a few of which are assumed,
+and on memory not running out.
 The main claims are on `amend`, in [src/postage/amendment.stet](src/postage/amendment.stet).
 
 **Proved of every call:**
