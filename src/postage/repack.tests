@@ -112,6 +112,37 @@ test "letters that won't all fit in the spare room start a tray before they use 
     == ["A 20001: A1 A2 A3 A4", "B 20001: B1 B2 B3 B4", "new-1 20001: C1 C2 C3 C4 C5"]
 }
 
+test "letters that can make a tray do, even after a heavier one has failed to" {
+  trays = [
+    tray("A", "20001", 4, "20001", weight: 45),
+    tray("B", "20001", 4, "20001"),
+    tray("C", "22201", 4, "22201", weight: 50),
+    tray("D", "20001", 4, "20001", weight: 35),
+  ]
+
+  // A has room for 20 more, so it takes B3. That leaves B4, which weighs 100, by itself. D has room
+  // for just one of C's letters.
+  changes = [
+    withdraw("A1"),
+    add_pages("A2", 9),
+    withdraw("B1"),
+    withdraw("B2"),
+    add_pages("B4", 16),
+  ] + ["C1", "C2", "C3", "C4"].map(id => readdress(id, "20001"))
+  expect repacked(trays, changes)
+    == ["A 20001: A2 A3 A4 B3", "B mixed: B4", "D 20001: D1 D2 D3 D4", "new-1 20001: C1 C2 C3 C4"]
+}
+
+test "one heavy letter doesn't cost a trayful of others their discount" {
+  trays = [tray("A", "20001", 4, "20001", weight: 50), tray("B", "22201", 6, "22201", weight: 30)]
+
+  // A2 weighs 55, so A has no room for B1 or B2, which weigh 50, while A2 is in it.
+  changes = [withdraw("A1"), add_pages("A2", 1)]
+    + ["B1", "B2"].flat_map(id => [readdress(id, "20001"), add_pages(id, 4)])
+  expect repacked(trays, changes)
+    == ["A 20001: A3 A4 B1 B2", "B 22201: B3 B4 B5 B6", "new-1 mixed: A2"]
+}
+
 test "a level whose minimum is more than a tray holds is passed over" {
   var terms = small_terms()
   terms.levels[1].minimum = 7
