@@ -33,7 +33,31 @@ pub fn random_case(seed: u64) -> Case {
     random_tray(edit rng, terms, codes, id)
   })
 
-  Case { terms, trays, changes: random_changes(edit rng, trays, codes) }
+  Case { terms, trays, changes: random_changes(edit rng, trays, codes, one_in: 2 + rng.below(20)) }
+}
+
+// Weight is what limits these trays. Their letters are uneven, and many change, so that each area
+// has several groups and single letters to place at once.
+pub fn crowded_case(seed: u64) -> Case {
+  var rng = random.new(seed), terms = small_terms()
+  minimum = 2 + rng.below(5)
+  terms.tray = Capacity { letters: minimum + rng.below(4), weight: Mass(minimum * 25 + 50) }
+  for edit level in terms.levels[..2] { level.minimum = minimum }
+
+  codes: List<Text> = ["20001", "20002"]
+  trays = List.filled_by(2 + rng.below(10), at => {
+    var crowded = random_tray(edit rng, terms, codes, "T{at}")
+    var room = terms.tray.weight.to_int(:down) - crowded.letters.size
+    for edit letter in crowded.letters {
+      extra = rng.below(min(room + 1, 65))
+      letter.weight = Mass(1 + extra)
+      room -= extra
+    }
+
+    crowded
+  })
+
+  Case { terms, trays, changes: random_changes(edit rng, trays, codes, one_in: 2 + rng.below(5)) }
 }
 
 // Prices often tie, and a broader level may be the cheaper one.
@@ -93,8 +117,7 @@ fn random_tray(edit rng: random.Rng, terms: Terms, codes: [Text], id: Name) -> T
 }
 
 // A letter may be changed in every way at once, but never past the heaviest weight step.
-fn random_changes(edit rng: random.Rng, trays: [Tray], codes: [Text]) -> List<Change> {
-  one_in = 2 + rng.below(20)
+fn random_changes(edit rng: random.Rng, trays: [Tray], codes: [Text], one_in: Int) -> List<Change> {
   var changes = List<Change>(), withdrawals = List<Change>()
   for letter in trays.flat_map(tray => tray.letters) {
     for _ in 0..2 {

@@ -1,6 +1,6 @@
 // Tries the spec's rules on random mailings, with none of the library's own lookups or checks.
 import ./amendment { amend }
-import ./generated { Case, random_case }
+import ./generated { Case, crowded_case, random_case }
 import ./mailing { Letter, Tray }
 import ./plain { areas_serving, level_for, rate_for }
 import ./tariff { Money, Rate, Tariff, Terms }
@@ -69,20 +69,39 @@ test "a tray with no changed letter keeps its label, and its letters their rates
   }
 }
 
-test "no letter moves up past a tray that has room for it" (seed: u64) {
-  case = random_case(seed)
-  trays = amended_trays(case)
+// Returns the letters that moved up past each area.
+fn passed_over(case: Case, trays: [Tray]) -> Map<Text, List<Letter>> {
+  var by_area = Map<Text, List<Letter>>()
   for before in case.trays {
     for letter in before.letters.filter_map(letter => changed(case, letter)) {
       chain = areas_serving(case.terms, letter.postal_code)
       start = chain.find(before.area) else 0
       end = chain.find(holder(trays, letter).area) else panic("its tray serves it")
+      for at in start..end { by_area.get_or_insert(chain[at], []).push(letter) }
+    }
+  }
+
+  by_area
+}
+
+test "no letter moves up past a tray that has room for it" (seed: u64) {
+  case = each(random_case(seed), crowded_case(seed))
+  trays = amended_trays(case)
+  for area, letters in passed_over(case, trays) {
+    for letter in letters {
       expect not trays.any(
-        tray => chain.find(tray.area) is some(at)
-          and start <= at < end
-          and can_hold(case.terms, tray.letters + [letter])
+        tray => tray.area == area and can_hold(case.terms, tray.letters + [letter])
       )
     }
+  }
+}
+
+test "letters never move up past an area where they could have made a tray" (seed: u64) {
+  case = each(random_case(seed), crowded_case(seed))
+  for area, letters in passed_over(case, amended_trays(case)) {
+    minimum = level_for(case.terms, area).minimum
+    lightest = letters.sorted_by(letter => letter.weight)
+    expect lightest.size < minimum or not can_hold(case.terms, lightest[..minimum])
   }
 }
 
