@@ -23,6 +23,8 @@
    what was paid plus the balance, or less the refund, is the amended postage.
 7. Staff who follow the instructions end up with the trays that the statement describes.
 8. A valid mailing with valid changes gets an answer, unless its postage is too large to add up.
+9. Letters don't move up from an area if one of its trays has room for them, or if enough of them to
+   meet its minimum would fit in a tray.
 
 ## Other rules that a user would notice
 Changes:
@@ -37,7 +39,8 @@ Repacking:
   narrowest area.
 - An overweight tray gives up its heaviest letters, which start again in the same way.
 - An undersized group is merged whole into a tray for its area, or topped up to the minimum. Failing
-  that, it fills what room the area's trays have, and the rest moves up to the parent area.
+  that, the lighter letters of all such groups are pooled, if they make a tray. The others fill what
+  room the area's trays have, and the rest move up to the parent area.
 - A top-up uses other displaced letters first. It may then borrow up to half of the minimum from the
   spare letters of trays for the same area, even untouched ones. Their price stays the same.
 - Letters are never taken from a tray of another area to save a discount.

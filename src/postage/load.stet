@@ -62,6 +62,8 @@ internal fn Load.has_room(self, letters: Int, weight: Mass) -> Bool {
   letters <= @capacity.letters - @pieces.size and weight <= @room
 }
 
+internal fn Load.swap_trays(edit self, edit other: Load) { swap(edit @tray, edit other.tray) }
+
 internal fn Load.add(edit self, piece: Piece) {
   require @has_room(1, piece.weight)
   claim is_permutation(@pieces, old @pieces + [piece])

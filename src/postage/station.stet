@@ -67,7 +67,8 @@ internal fn Station.place_waiting(edit self) -> List<Load> {
   unplaced = @place_whole(Deque.of(groups), trays_needed)
 
   // A group is split up only as a last resort, since that's the most work for staff.
-  @split_up(unplaced)
+  left = @pool(Deque.of(unplaced))
+  @split_up(left)
 }
 
 // Returns the groups that can neither make a tray nor be merged into one.
@@ -78,11 +79,11 @@ fn Station.place_whole(edit self, take queue: Deque<Load>, trays_needed: i128) -
   claim never panics
   claim terminates
 
-  // If the lightest single letter can't start a tray, the rest can't, so they needn't all try.
-  var may_start_trays = true, unplaced = List<Load>()
+  // Once a single letter has failed to start a tray, those that are no lighter needn't try.
+  var failed_weight: Mass? = none, unplaced = List<Load>()
   while not queue.is_empty() {
     invariant is_progress(self, unplaced + queue.items(), old self, (old queue).items())
-    invariant if @minimum == 1 { may_start_trays and unplaced.is_empty() }
+    invariant if @minimum == 1 { failed_weight is none and unplaced.is_empty() }
     decreases queue.size
 
     spec queued = queue.items()
@@ -93,16 +94,48 @@ fn Station.place_whole(edit self, take queue: Deque<Load>, trays_needed: i128) -
 
     // Trays that are sure to be needed are started first, while there are letters to fill them.
     if @standing.size >= trays_needed and @merge_whole(edit group) { continue }
-    if may_start_trays and @top_up(edit group, edit queue) {
-      @standing.push(group)
-      continue
+    is_hopeless = group.size() == 1 and failed_weight is some(weight) and group.weight() >= weight
+    if not is_hopeless {
+      if @top_up(edit group, edit queue) {
+        @standing.push(group)
+        continue
+      }
+
+      if group.size() == 1 { failed_weight = group.weight() }
     }
 
-    if group.size() == 1 { may_start_trays = false }
     if not @merge_whole(edit group) { unplaced.push(group) }
   }
 
   unplaced
+}
+
+// No group could be topped up as it is, but their lighter letters may still make trays together.
+// Returns what's left of the groups.
+fn Station.pool(edit self, take queue: Deque<Load>) -> List<Load> {
+  proved require @is_valid() and all_have(queue.items(), @capacity)
+  claim is_progress(self, result, old self, (old queue).items()) and result.size <= (old queue).size
+  claim never panics
+  claim terminates
+
+  // The groups are undersized, so they make fewer trays than there are groups.
+  for _ in 0..queue.size {
+    var pooled = Load(none, @capacity)
+    plan = @plan_top_up(pooled, queue, loan_limit: 0) else break
+    gifts = plan.gifts.entry_list()
+    @collect(gifts, edit pooled, edit queue)
+
+    // If a group gave most of its letters, it's less work to take the others out of its tray.
+    if gifts.max_by(gift => gift.value) is some(largest)
+        and largest.key is :queued(at)
+        and largest.value > queue[at].size() {
+      pooled.swap_trays(edit queue[at])
+    }
+
+    @standing.push(pooled)
+  }
+
+  queue.map(group => group)
 }
 
 // Fills the standing trays' spare room from the groups, and returns what's left of those.
@@ -191,7 +224,8 @@ fn Station.top_up(edit self, edit group: Load, edit queue: Deque<Load>) -> Bool 
   claim never panics
   claim terminates
 
-  plan = @plan_top_up(group, queue) else return false
+  // It isn't worth moving a trayful of other letters to save the discount on a few.
+  plan = @plan_top_up(group, queue, loan_limit: @minimum / 2) else return false
   @collect(plan.gifts.entry_list(), edit group, edit queue)
   drop_empty_end(edit queue)
   true
@@ -270,10 +304,9 @@ type Gift = MapEntry<Donor, Int>
 type TopUp { gifts: Map<Donor, Int> = Map(), missing: Int, room: Mass }
 
 // Asks the smallest groups first, since their letters are the least likely to make a tray, and then
-// the standing trays, for letters above their minimum. Those may give only half of the minimum in
-// all, since it isn't worth moving a trayful to save the discount on a few letters.
-fn Station.plan_top_up(self, group: Load, queue: Deque<Load>) -> TopUp? {
-  proved require group.capacity == @capacity
+// the standing trays, for no more than `loan_limit` of the letters above their minimum.
+fn Station.plan_top_up(self, group: Load, queue: Deque<Load>, loan_limit: Int) -> TopUp? {
+  proved require group.capacity == @capacity and loan_limit >= 0
   claim if result is some(plan) {
     @is_plan(plan, group, queue.items())
       and plan.missing == 0
@@ -286,7 +319,7 @@ fn Station.plan_top_up(self, group: Load, queue: Deque<Load>) -> TopUp? {
   claim terminates
 
   var plan = TopUp { missing: max(@minimum - group.size(), 0), room: group.room }
-  var may_borrow = @minimum / 2
+  var may_borrow = loan_limit
   if not group.has_room(plan.missing, 0) { return none }
 
   // Each light letter leaves more room for the rest, so one that was too heavy is offered again.
