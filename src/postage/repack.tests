@@ -81,6 +81,19 @@ test "a tray keeps its discount by borrowing a spare letter from one with the sa
   expect repacked(trays, [withdraw("A1")]) == ["A 20001: A2 A3 A4 B5", "B 20001: B1 B2 B3 B4"]
 }
 
+test "a tray borrows no letter that a displaced one could stand in for" {
+  trays = [
+    tray("A", "20001", 4, "20001", weight: 50),
+    tray("B", "20001", 6, "20001", weight: 30),
+    tray("C", "22201", 6, "22201"),
+  ]
+
+  // A has room for 100. C1 weighs 65, so it fits once A has been given a light letter.
+  changes = [withdraw("A1"), withdraw("A2"), readdress("C1", "20001"), add_pages("C1", 9)]
+  expect repacked(trays, changes + [readdress("C2", "20001")])[0] == "A 20001: A3 A4 C1 C2"
+  expect repacked(trays, changes)[0] == "A 20001: A3 A4 B6 C1"
+}
+
 test "a tray that's at its minimum lends nothing" {
   trays = [tray("A", "20001", 4, "20001"), tray("B", "20001", 4, "20001")]
   expect repacked(trays, [withdraw("A1")]) == ["A mixed: A2", "B 20001: A3 A4 B1 B2 B3 B4"]
