@@ -334,9 +334,8 @@ fn Station.plan_top_up(self, group: Load, queue: Deque<Load>, loan_limit: Int) -
     }
 
     for at in 0..@standing.size {
-      at_most = min(plan.missing, may_borrow)
-      if at_most == 0 { break }
-      may_borrow -= @ask(:standing(at), queue, edit plan, at_most: at_most)
+      if plan.missing < was_missing or may_borrow == 0 { break }
+      may_borrow -= @ask(:standing(at), queue, edit plan, at_most: 1)
     }
 
     if plan.missing == was_missing { return none }
