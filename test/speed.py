@@ -1,7 +1,7 @@
 #!/usr/bin/env python3
 # Checks that repacking stays quick when one area has a great many trays. Each run is compared with
 # one that changes every letter but moves none, so the machine's own speed doesn't matter.
-import json, os, resource, subprocess
+import json, os, random, resource, subprocess
 
 SLOWEST = 4  # A run may take this many times as long as the one that moves nothing.
 
@@ -44,3 +44,22 @@ def run(name, capacity, minimum, trays, changes):
 
 run("a million uneven letters", 400, 150, [[30, 90] * 75] * 6667,
     {"all readdressed": lambda _: "readdress,20002"})
+
+# Small trays show any work that grows with the square of their number.
+random.seed(1)
+WEIGHTS = {
+    "light": lambda: [20] * random.randint(4, 8),
+    "at the weight limit": lambda: [60] * 4,
+    "uneven": lambda: [grams for light in random.choices(range(30, 61), k=2)
+                       for grams in (light, 120 - light)],
+    "full by count or by weight": lambda: random.choice([[20] * 7, [20] * 8, [60] * 4]),
+}
+CHANGES = {
+    "one withdrawn from each": lambda at: at == 0 and "withdraw,",
+    "all to another area": lambda _: "readdress,20002",
+    "all to the broadest area": lambda _: "readdress,99999",
+    "all heavier": lambda _: "add_pages,2",
+    "a mixture": lambda _: random.choice([None, "withdraw,", "readdress,20002", "add_pages,2"]),
+}
+for name, weights in WEIGHTS.items():
+    run(name, 8, 4, [weights() for _ in range(40_000)], CHANGES)
