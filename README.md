@@ -13,7 +13,7 @@ balance or refund.
 That prints [example/report.txt](example/report.txt). `--save` is optional, and writes the repacked
 tray list, which is the one to use for any later changes. The command exits with 1 if the input is
 refused, 2 for a wrong argument or a file that can't be read, and 3 if the results can't be written.
-A million letters take about 3 seconds, even if every one changes.
+A million letters take about 2 seconds, or about 5 if every one changes.
 
 **The tariff** is JSON, as in [example/tariff.json](example/tariff.json). Weights have up to three
 decimal places, in any one unit, and prices have up to four.

@@ -68,39 +68,25 @@ internal fn Offers.set(edit self, at: Size, offer: Offer) {
 internal fn Offers.first(self, need: Need) -> Size? { @search(need, from_end: false) }
 internal fn Offers.last(self, need: Need) -> Size? { @search(need, from_end: true) }
 
-// A node may have its free letters from one load and its free weight from another. The way down
-// from it is then a dead end, and the search starts again past it.
+// A node may have its free letters from one load and its free weight from another. That's a dead
+// end, so at worst, a search for room for several letters looks at every node once.
 fn Offers.search(self, need: Need, from_end: Bool) -> Size? {
   claim never panics
   claim terminates
 
-  if not @nodes[1].meets(need) { return none }
-
-  width = @width()
-  var ruled_out = 0
-  while ruled_out < width {
-    decreases width - ruled_out
-
-    // The node covers `span` places, and comes after `passed` others.
-    var node = 1, passed = 0, span = width
-    while node < width {
-      invariant ruled_out < passed + span <= width
-      decreases width - node
-
-      (near, far) = if from_end { (2 * node + 1, 2 * node) } else { (2 * node, 2 * node + 1) }
-      half = span / 2
-      if passed + half > ruled_out and @nodes[near].meets(need) {
-        node = near
-        span = half
-      } else {
-        node = far
-        passed += half
-        span -= half
-      }
+  // Of the children 2n and 2n + 1, this picks the one that's tried first.
+  side = if from_end { 1 } else { 0 }
+  var node = 1
+  for _ in 1..@nodes.size {
+    if @nodes[node].meets(need) {
+      if node >= @width() { return node - @width() }
+      node = 2 * node + side
+    } else {
+      // Backs up to the nearest node whose sibling hasn't been tried.
+      while node > 1 and node % 2 != side { node /= 2 }
+      if node == 1 { break }
+      node = if from_end { node - 1 } else { node + 1 }
     }
-
-    if @nodes[node].meets(need) { return node - width }
-    ruled_out = passed + span
   }
 
   none

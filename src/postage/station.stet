@@ -1,8 +1,9 @@
 // Decides which letters can travel in trays labeled with one area.
-part proofs/station
+part directory, proofs/station
 
 import ./areas { Name }
 import ./load { Load, Piece, one_more }
+import ./offers { Offer, Offers }
 import ./tariff { Capacity, Count, Mass }
 
 internal data Station {
@@ -64,78 +65,112 @@ internal fn Station.place_waiting(edit self) -> List<Load> {
   trays_needed = @fewest_trays()
   var groups = replace(edit @waiting, [])
   groups.sort_by(group => (-group.size(), group.weight()))
-  unplaced = @place_whole(Deque.of(groups), trays_needed)
+  unplaced = @place_whole(groups, trays_needed)
 
   // A group is split up only as a last resort, since that's the most work for staff.
-  left = @pool(Deque.of(unplaced))
+  left = @pool(unplaced)
   @split_up(left)
 }
 
 // Returns the groups that can neither make a tray nor be merged into one.
-fn Station.place_whole(edit self, take queue: Deque<Load>, trays_needed: i128) -> List<Load> {
-  proved require @is_valid() and all_have(queue.items(), @capacity)
-  claim is_progress(self, result, old self, (old queue).items())
+fn Station.place_whole(edit self, take groups: List<Load>, trays_needed: i128) -> List<Load> {
+  proved require @is_valid() and all_have(groups, @capacity)
+  claim is_progress(self, result, old self, old groups)
   claim if @minimum == 1 { result.is_empty() }
   claim never panics
   claim terminates
 
+  // Groups leave the queue at its end, so the others keep their places in the directory.
+  var queue = groups
+  queue.reverse()
+  var directory = @directory_of(queue)
+
   // Once a single letter has failed to start a tray, those that are no lighter needn't try.
   var failed_weight: Mass? = none, unplaced = List<Load>()
   while not queue.is_empty() {
-    invariant is_progress(self, unplaced + queue.items(), old self, (old queue).items())
+    invariant is_progress(self, unplaced + queue, old self, old groups)
     invariant if @minimum == 1 { failed_weight is none and unplaced.is_empty() }
     decreases queue.size
 
-    spec queued = queue.items()
-    var group = queue.pop_front() else panic("the queue isn't empty")
-    prove queued == [group] + queue.items()
-    prove is_progress(self, unplaced + [group] + queue.items(), old self, (old queue).items())
+    spec queued = queue
+    var group = queue.pop() else panic("the queue isn't empty")
+    directory.queued.set(queue.size, Offer {})
+    prove queued == queue + [group]
+    prove is_progress(self, unplaced + [group] + queue, old self, old groups)
     if group.is_empty() { continue }
 
     // Trays that are sure to be needed are started first, while there are letters to fill them.
-    if @standing.size >= trays_needed and @merge_whole(edit group) { continue }
+    if @standing.size >= trays_needed and @merge_whole(edit group, edit directory) { continue }
     is_hopeless = group.size() == 1 and failed_weight is some(weight) and group.weight() >= weight
     if not is_hopeless {
-      if @top_up(edit group, edit queue) {
-        @standing.push(group)
+      if @top_up(edit group, edit queue, edit directory) {
+        @stand(group, edit directory)
         continue
       }
 
       if group.size() == 1 { failed_weight = group.weight() }
     }
 
-    if not @merge_whole(edit group) { unplaced.push(group) }
+    if not @merge_whole(edit group, edit directory) { unplaced.push(group) }
   }
 
   unplaced
 }
 
+fn Station.stand(edit self, take tray: Load, edit directory: Directory) {
+  claim self == Station { ..old self, standing: old @standing + [old tray] }
+
+  @standing.push(tray)
+  @relist(:standing(@standing.size - 1), [], edit directory)
+}
+
 // No group could be topped up as it is, but their lighter letters may still make trays together.
 // Returns what's left of the groups.
-fn Station.pool(edit self, take queue: Deque<Load>) -> List<Load> {
-  proved require @is_valid() and all_have(queue.items(), @capacity)
-  claim is_progress(self, result, old self, (old queue).items()) and result.size <= (old queue).size
+fn Station.pool(edit self, take groups: List<Load>) -> List<Load> {
+  proved require @is_valid() and all_have(groups, @capacity)
+  claim is_progress(self, result, old self, old groups) and result.size == (old groups).size
   claim never panics
   claim terminates
 
+  var queue = groups
+  queue.reverse()
+  var directory = @directory_of(queue)
+
   // The groups are undersized, so they make fewer trays than there are groups.
   for _ in 0..queue.size {
+    invariant is_progress(self, queue, old self, old groups) and queue.size == (old groups).size
+
     var pooled = Load(none, @capacity)
-    plan = @plan_top_up(pooled, queue, loan_limit: 0) else break
+    plan = @plan_top_up(pooled, queue, edit directory, loan_limit: 0) else break
     gifts = plan.gifts.entry_list()
     @collect(gifts, edit pooled, edit queue)
-
-    // If a group gave most of its letters, it's less work to take the others out of its tray.
-    if gifts.max_by(gift => gift.value) is some(largest)
-        and largest.key is :queued(at)
-        and largest.value > queue[at].size() {
-      pooled.swap_trays(edit queue[at])
-    }
-
-    @standing.push(pooled)
+    @relist_donors(plan, queue, edit directory)
+    take_over_tray(edit pooled, edit queue, gifts)
+    @stand(pooled, edit directory)
   }
 
-  queue.map(group => group)
+  queue.reverse()
+  queue
+}
+
+// If a group gave most of its letters, it's less work to take the others out of its tray.
+fn take_over_tray(edit pooled: Load, edit queue: List<Load>, gifts: [Gift]) {
+  proved require all_have(queue, pooled.capacity)
+  claim pooled.pieces == (old pooled).pieces and pooled.capacity == (old pooled).capacity
+  claim queue.size == (old queue).size and all_have(queue, pooled.capacity)
+  claim every piece: Piece { copies(queue, piece) == copies(old queue, piece) }
+  claim every tray: Name {
+    users(queue, tray) + users([pooled], tray) == users(old queue, tray) + users([old pooled], tray)
+  }
+
+  claim never panics
+
+  largest = gifts.max_by(gift => gift.value) else return
+  if largest.key is :queued(at)
+      and edit queue.get(at) is some(giver)
+      and largest.value > giver.size() {
+    pooled.swap_trays(edit giver)
+  }
 }
 
 // Fills the standing trays' spare room from the groups, and returns what's left of those.
@@ -145,23 +180,30 @@ fn Station.split_up(edit self, take groups: List<Load>) -> List<Load> {
   claim never panics
   claim terminates
 
-  var left = List<Load>()
+  var directory = @directory_of([]), left = List<Load>()
   for done, next in take groups {
     invariant is_progress(self, left, old self, (old groups)[..done]) and left.size <= done
 
     var group = next
-    @spread(edit group)
+    @spread(edit group, edit directory)
     if not group.is_empty() { left.push(group) }
   }
 
   left
 }
 
-fn Station.spread(edit self, edit group: Load) {
+fn Station.spread(edit self, edit group: Load, edit directory: Directory) {
   proved require @is_valid() and group.capacity == @capacity
   claim is_progress(self, [group], old self, [old group])
 
-  for at in 0..@standing.size { @standing[at].fill_from(edit group) }
+  // Each tray that's found takes at least one letter.
+  for _ in 0..group.size() {
+    if group.is_empty() { break }
+    at = directory.standing.first(:room(1, group.nth_lightest(0).weight)) else break
+    if at >= @standing.size { break }
+    @standing[at].fill_from(edit group)
+    @relist(:standing(at), [], edit directory)
+  }
 }
 
 // No fewer trays than this could hold all the letters that are here.
@@ -191,7 +233,7 @@ fn totals(loads: [Load]) -> (i128, i128) {
 }
 
 // Empties the group into one standing tray, or returns false if none has room for all of it.
-fn Station.merge_whole(edit self, edit group: Load) -> Bool {
+fn Station.merge_whole(edit self, edit group: Load, edit directory: Directory) -> Bool {
   proved require @is_valid()
   claim if result {
     is_progress(self, [], old self, [old group])
@@ -201,56 +243,63 @@ fn Station.merge_whole(edit self, edit group: Load) -> Bool {
 
   claim never panics
 
-  at = @standing.find_last_where(tray => tray.has_room(group.size(), group.weight()))
-    else return false
+  at = directory.standing.last(:room(group.size(), group.weight())) else return false
+  if at >= @standing.size or not @standing[at].has_room(group.size(), group.weight()) {
+    return false
+  }
+
   @standing[at].fill_from(edit group)
+  @relist(:standing(at), [], edit directory)
   true
 }
 
 // Brings the group up to the minimum. If that can't be done, it moves nothing and returns false.
-fn Station.top_up(edit self, edit group: Load, edit queue: Deque<Load>) -> Bool {
-  proved require @is_valid() and group.capacity == @capacity and all_have(queue.items(), @capacity)
+fn Station.top_up(
+  edit self,
+  edit group: Load,
+  edit queue: List<Load>,
+  edit directory: Directory,
+) -> Bool {
+  proved require @is_valid() and group.capacity == @capacity and all_have(queue, @capacity)
   claim if result {
     group.pieces.size >= @minimum
-      and is_topping_up(self, group, queue.items(), old self, old group, (old queue).items())
-      and queue.size <= (old queue).size
+      and is_topping_up(self, group, queue, old self, old group, old queue)
+      and queue.size == (old queue).size
   } else {
     (old group).pieces.size < @minimum
       and self == old self
       and group == old group
-      and identical(queue, old queue)
+      and queue == old queue
   }
 
   claim never panics
   claim terminates
 
   // It isn't worth moving a trayful of other letters to save the discount on a few.
-  plan = @plan_top_up(group, queue, loan_limit: @minimum / 2) else return false
+  plan = @plan_top_up(group, queue, edit directory, loan_limit: @minimum / 2) else return false
   @collect(plan.gifts.entry_list(), edit group, edit queue)
-  drop_empty_end(edit queue)
+  @relist_donors(plan, queue, edit directory)
   true
 }
 
-fn Station.collect(edit self, gifts: [Gift], edit group: Load, edit queue: Deque<Load>) {
-  proved require @is_valid()
-    and all_have(queue.items(), @capacity)
-    and gifts.all_distinct(gift => gift.key)
-  proved require every gift in gifts { @can_give(queue.items(), gift.key, gift.value) }
+fn Station.collect(edit self, gifts: [Gift], edit group: Load, edit queue: List<Load>) {
+  proved require @is_valid() and all_have(queue, @capacity) and gifts.all_distinct(gift => gift.key)
+  proved require every gift in gifts { @can_give(queue, gift.key, gift.value) }
   proved require group.pieces.size + gifts.sum(gift => gift.value) <= group.capacity.letters
-  proved require @weight_given(queue.items(), gifts) <= group.room.units
-  claim is_topping_up(self, group, queue.items(), old self, old group, (old queue).items())
+  proved require @weight_given(queue, gifts) <= group.room.units
+  claim is_topping_up(self, group, queue, old self, old group, old queue)
     and queue.size == (old queue).size
   claim group.pieces.size == (old group).pieces.size + gifts.sum(gift => gift.value)
   claim never panics
 
-  spec queued = queue.items()
+  spec queued = queue
   for done, next in gifts {
-    invariant is_topping_up(self, group, queue.items(), old self, old group, queued)
+    invariant is_topping_up(self, group, queue, old self, old group, queued)
       and queue.size == queued.size
     invariant group.pieces.size == (old group).pieces.size + gifts[..done].sum(gift => gift.value)
     invariant (old self).weight_given(queued, gifts[done..]) <= group.room.units
     invariant every later in done..gifts.size {
-      @load_of(queue.items(), gifts[later].key) == (old self).load_of(queued, gifts[later].key)
+      @load_of(queue, gifts[later].key) == (old self).load_of(queued, gifts[later].key)
     }
 
     prove gifts[..done + 1].sum(gift => gift.value) <= gifts.sum(gift => gift.value)
@@ -259,20 +308,17 @@ fn Station.collect(edit self, gifts: [Gift], edit group: Load, edit queue: Deque
   }
 }
 
-fn Station.give(edit self, donor: Donor, count: Int, edit group: Load, edit queue: Deque<Load>) {
-  spec weight = (old self).gift_weight((old queue).items(), donor, count)
+fn Station.give(edit self, donor: Donor, count: Int, edit group: Load, edit queue: List<Load>) {
+  spec weight = (old self).gift_weight(old queue, donor, count)
 
-  proved require @is_valid()
-    and all_have(queue.items(), @capacity)
-    and @can_give(queue.items(), donor, count)
+  proved require @is_valid() and all_have(queue, @capacity) and @can_give(queue, donor, count)
   proved require group.pieces.size + count <= group.capacity.letters and weight <= group.room.units
-  claim is_topping_up(self, group, queue.items(), old self, old group, (old queue).items())
+  claim is_topping_up(self, group, queue, old self, old group, old queue)
     and queue.size == (old queue).size
   claim group.pieces.size == (old group).pieces.size + count
     and group.room.units == (old group).room.units - weight
   claim every other: Donor {
-    other == donor
-      or @load_of(queue.items(), other) == (old self).load_of((old queue).items(), other)
+    other == donor or @load_of(queue, other) == (old self).load_of(old queue, other)
   }
 
   claim never panics
@@ -280,24 +326,13 @@ fn Station.give(edit self, donor: Donor, count: Int, edit group: Load, edit queu
   match donor {
     :queued(at) => {
       group.take_from(edit queue[at], count)
-      prove queue.items() == (old queue).items().with_item_at(at, queue[at])
+      prove queue == (old queue).with_item_at(at, queue[at])
     }
     :standing(at) => group.take_from(edit @standing[at], count)
   }
 }
 
-fn drop_empty_end(edit queue: Deque<Load>) {
-  claim queue.size <= (old queue).size and queue.items() == (old queue).items()[..queue.size]
-  claim every piece: Piece {
-    copies(queue.items(), piece) == copies((old queue).items(), piece)
-  }
-
-  claim terminates
-
-  while queue.last() is some(last) and last.is_empty() { _ = queue.pop_back() }
-}
-
-type Donor = queued(Int) | standing(Int)
+type Donor = queued(Size) | standing(Size)
 type Gift = MapEntry<Donor, Int>
 
 // How many of its lightest letters each donor will give, and what the group needs after that.
@@ -305,10 +340,16 @@ type TopUp { gifts: Map<Donor, Int> = Map(), missing: Int, room: Mass }
 
 // Asks the smallest groups first, since their letters are the least likely to make a tray, and then
 // the standing trays, for no more than `loan_limit` of the letters above their minimum.
-fn Station.plan_top_up(self, group: Load, queue: Deque<Load>, loan_limit: Int) -> TopUp? {
-  proved require group.capacity == @capacity and loan_limit >= 0
+fn Station.plan_top_up(
+  self,
+  group: Load,
+  queue: [Load],
+  edit directory: Directory,
+  loan_limit: Int,
+) -> TopUp? {
+  proved require group.capacity == @capacity
   claim if result is some(plan) {
-    @is_plan(plan, group, queue.items())
+    @is_plan(plan, group, queue)
       and plan.missing == 0
       and max(@minimum, group.pieces.size) <= @capacity.letters
   } else {
@@ -319,69 +360,69 @@ fn Station.plan_top_up(self, group: Load, queue: Deque<Load>, loan_limit: Int) -
   claim terminates
 
   var plan = TopUp { missing: max(@minimum - group.size(), 0), room: group.room }
-  var may_borrow = loan_limit
+  var loans = 0
   if not group.has_room(plan.missing, 0) { return none }
 
-  // Each light letter leaves more room for the rest, so one that was too heavy is offered again.
   while plan.missing > 0 {
-    invariant @is_plan(plan, group, queue.items()) and may_borrow >= 0
+    invariant @is_plan(plan, group, queue)
     decreases plan.missing
 
-    was_missing = plan.missing
-    for at in reverse 0..queue.size {
-      if plan.missing == 0 { break }
-      _ = @ask(:queued(at), queue, edit plan, at_most: plan.missing)
-    }
-
-    for at in 0..@standing.size {
-      if plan.missing < was_missing or may_borrow == 0 { break }
-      may_borrow -= @ask(:standing(at), queue, edit plan, at_most: 1)
-    }
-
-    if plan.missing == was_missing { return none }
+    // Each light letter leaves more room for the rest, so the search starts afresh for each.
+    donor = directory.donor_of(plan.even_share(), may_borrow: loans < loan_limit) else break
+    if not @ask(donor, queue, edit plan) { break }
+    if donor is :standing(_) { loans += 1 }
+    @relist(donor, queue, edit directory, promised: plan.gifts[donor])
   }
 
-  plan
+  if plan.missing == 0 { return plan }
+  @relist_donors(plan, queue, edit directory)
+  none
 }
 
-// Asks a donor for more letters, and returns how many it will give. None may use more than an even
-// share of the room that's left, or the tray could be full before it reaches its minimum.
-fn Station.ask(self, donor: Donor, queue: Deque<Load>, edit plan: TopUp, at_most: Int) -> Int {
-  proved require @load_of(queue.items(), donor) is not none and 0 <= at_most <= plan.missing
-  proved require @is_possible(plan, queue.items())
-  claim @extends(plan, old plan, queue.items())
-  claim 0 <= result <= at_most and plan.missing == (old plan).missing - result
+// No letter may use more than this, or the tray could be full before it reaches its minimum.
+fn TopUp.even_share(self) -> Mass {
+  proved require @missing > 0 and @room >= 0
+
+  @room.div(@missing, :down)
+}
+
+// Asks a donor for its next lightest letter, and returns false if it has none that will do.
+fn Station.ask(self, donor: Donor, queue: [Load], edit plan: TopUp) -> Bool {
+  proved require @is_possible(plan, queue) and plan.missing > 0
+  claim @extends(plan, old plan, queue)
+  claim if result {
+    plan.missing == (old plan).missing - 1 and plan.gifts.has(donor)
+  }
+
   claim never panics
-  claim terminates
 
-  load = match donor {
-    :queued(at) => queue[at]
-    :standing(at) => @standing[at]
-  }
-
+  load = @load_of(queue, donor) else return false
   given = plan.gifts.get(donor) else 0
-  prove given == 0 or @can_give(queue.items(), donor, given)
-  spare = load.size() - @kept_by(donor) - given
-  var accepted = 0
-  while accepted < min(at_most, spare) {
-    invariant @extends(plan, old plan, queue.items())
-    invariant 0 <= accepted <= at_most and plan.missing == (old plan).missing - accepted
-    invariant (plan.gifts.get(donor) else 0) == given + accepted
+  prove given == 0 or @can_give(queue, donor, given)
+  weight = @next_spare(donor, load, given) else return false
+  if weight > plan.even_share() { return false }
 
-    weight = load.nth_lightest(given + accepted).weight
-    if weight > plan.room.div(plan.missing, :down) { break }
-    prove weight <= plan.room
-    proof one_more(load, given + accepted, given + accepted + 1)
-    prove @gift_weight(queue.items(), donor, given + accepted + 1)
-      == @gift_weight(queue.items(), donor, given + accepted) + weight.units
-    prove @gift_weight(queue.items(), donor, 0) == 0
-    accepted += 1
-    plan.gifts[donor] = given + accepted
-    plan.missing -= 1
-    plan.room -= weight
+  prove weight <= plan.room
+  proof one_more(load, given, given + 1)
+  prove @gift_weight(queue, donor, given + 1) == @gift_weight(queue, donor, given) + weight.units
+  prove @gift_weight(queue, donor, 0) == 0
+  plan.gifts[donor] = given + 1
+  plan.missing -= 1
+  plan.room -= weight
+  true
+}
+
+fn Station.load_of(self, queue: [Load], donor: Donor) -> read Load? {
+  match donor {
+    :queued(at) => queue.get(at)
+    :standing(at) => @standing.get(at)
   }
+}
 
-  accepted
+// Returns the weight of the letter that a donor would give, after this many others.
+fn Station.next_spare(self, donor: Donor, load: Load, given: Size) -> Mass? {
+  if given >= load.size() - @kept_by(donor) { return none }
+  load.nth_lightest(given).weight
 }
 
 fn Station.kept_by(self, donor: Donor) -> Int {

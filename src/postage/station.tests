@@ -13,19 +13,45 @@ fn random_load(edit rng: random.Rng, letters: Int) -> Load {
   load
 }
 
-test "a top-up borrows nothing if the waiting letters are enough" (seed: u64) {
-  var rng = random.new(seed)
+fn random_station(edit rng: random.Rng) -> Station {
   minimum = 2 + rng.below(5)
   standing = List.filled_by(3, _ => random_load(edit rng, 9)).filter(load => load.size() >= minimum)
-  var station = Station { minimum, capacity, standing }
-  var group = random_load(edit rng, 1 + rng.below(minimum - 1))
-  var queue = Deque.of(List.filled_by(rng.below(8), _ => random_load(edit rng, 1 + rng.below(2))))
+  Station { minimum, capacity, standing }
+}
 
-  missing = minimum - group.size()
-  weights =
-    queue.map(load => load).flat_map(load => load.pieces.map(piece => piece.weight.units)).sorted()
+fn random_queue(edit rng: random.Rng) -> List<Load> {
+  List.filled_by(rng.below(8), _ => random_load(edit rng, 1 + rng.below(2)))
+}
+
+test "a top-up borrows nothing if the waiting letters are enough" (seed: u64) {
+  var rng = random.new(seed)
+  var station = random_station(edit rng), queue = random_queue(edit rng)
+  var group = random_load(edit rng, 1 + rng.below(station.minimum - 1))
+  standing = station.standing
+
+  missing = station.minimum - group.size()
+  weights = queue.flat_map(load => load.pieces.map(piece => piece.weight.units)).sorted()
   if weights.size < missing or weights[..missing].sum() > group.room.units { return }
 
-  expect station.top_up(edit group, edit queue)
+  var directory = station.directory_of(queue)
+  expect station.top_up(edit group, edit queue, edit directory)
   expect station.standing == standing
+}
+
+test "the directory stays up to date, whether a group finds a place or not" (seed: u64) {
+  var rng = random.new(seed)
+  var station = random_station(edit rng), queue = random_queue(edit rng)
+  var directory = station.directory_of(queue)
+  for _ in 0..8 {
+    var group = random_load(edit rng, 1 + rng.below(station.minimum - 1))
+    match rng.below(3) {
+      0 => _ = station.merge_whole(edit group, edit directory)
+      1 => station.spread(edit group, edit directory)
+      else => if station.top_up(edit group, edit queue, edit directory) {
+        station.stand(group, edit directory)
+      }
+    }
+
+    expect directory == station.directory_of(queue)
+  }
 }

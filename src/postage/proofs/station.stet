@@ -1,13 +1,6 @@
 // What a plan to top up a group promises, and what stays true while it's carried out.
 part of station
 
-spec fn Station.load_of(self, queue: [Load], donor: Donor) -> Load? {
-  match donor {
-    :queued(at) => queue.get(at)
-    :standing(at) => @standing.get(at)
-  }
-}
-
 spec fn Station.can_give(self, queue: [Load], donor: Donor, count: Int) -> Bool {
   @load_of(queue, donor) is some(load) and 0 <= count <= load.pieces.size - @kept_by(donor)
 }
