@@ -53,3 +53,9 @@ test "a list may have no rows, but it needs its header" {
   expect read_changes(changes_header).is_empty() and read_trays(trays_header).is_empty()
   expect read_changes(each("", "A1,withdraw,\n")) fails SheetProblem.missing_column("letter")
 }
+
+test "a header may have spaces around its cells, as a row may" {
+  expect read_changes("letter, change, detail\nA1, withdraw,\n") == [withdraw("A1")]
+  expect read_trays(" tray , area , letter , postal_code , weight \nA, 200, A1, 20001, 20\n")
+    == [tray("A", "200", 1, "20001")]
+}
