@@ -36,6 +36,7 @@ pub SheetProblem is Shown {
 // The header is checked even if no rows follow, so that an empty file doesn't pass for a list.
 fn for_each_row<Row: csv.Csv + Owned, E>(text: Str, handle: fn(Int, Row) fails E) {
   var reader = csv.named_reader(text, ',')
+  reader.rename_columns(name => name.trim())
   for name in csv.column_names<Row>() {
     if not reader.names.has(name) { fail SheetProblem.missing_column(name) }
   }
