@@ -144,8 +144,6 @@ fn finish_area(
   prove every load in before.standing { are_labeled([load], name, finished) } by {
     holds_its_pieces(before.standing, load)
   }
-
-  prove are_labeled(before.standing, name, finished)
 }
 
 fn label_all(area: Name, take loads: List<Load>, edit finished: List<Labeled>) {

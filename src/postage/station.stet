@@ -303,7 +303,6 @@ fn Station.collect(edit self, gifts: [Gift], edit group: Load, edit queue: List<
     }
 
     prove gifts[..done + 1].sum(gift => gift.value) <= gifts.sum(gift => gift.value)
-    prove (old self).can_give(queued, next.key, next.value)
     @give(next.key, next.value, edit group, edit queue)
   }
 }
@@ -324,10 +323,7 @@ fn Station.give(edit self, donor: Donor, count: Int, edit group: Load, edit queu
   claim never panics
 
   match donor {
-    :queued(at) => {
-      group.take_from(edit queue[at], count)
-      prove queue == (old queue).with_item_at(at, queue[at])
-    }
+    :queued(at) => group.take_from(edit queue[at], count)
     :standing(at) => group.take_from(edit @standing[at], count)
   }
 }
@@ -398,14 +394,10 @@ fn Station.ask(self, donor: Donor, queue: [Load], edit plan: TopUp) -> Bool {
 
   load = @load_of(queue, donor) else return false
   given = plan.gifts.get(donor) else 0
-  prove given == 0 or @can_give(queue, donor, given)
   weight = @next_spare(donor, load, given) else return false
   if weight > plan.even_share() { return false }
 
-  prove weight <= plan.room
   proof one_more(load, given, given + 1)
-  prove @gift_weight(queue, donor, given + 1) == @gift_weight(queue, donor, given) + weight.units
-  prove @gift_weight(queue, donor, 0) == 0
   plan.gifts[donor] = given + 1
   plan.missing -= 1
   plan.room -= weight

@@ -68,7 +68,6 @@ proof fn deepest_first(depths: [(Text, Int)], areas: Map<Text, Area>) {
   claim is_narrowest_first(depths.map(item => item.0), areas)
 
   order = depths.map(item => item.0)
-  prove every name, _ in areas { rank(order, name) < order.size }
   prove every name, area in areas {
     if area.parent is some(parent) { rank(order, name) < rank(order, parent) < order.size }
   } by {

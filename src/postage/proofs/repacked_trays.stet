@@ -104,8 +104,6 @@ proof fn both_stand_for(
 ) {
   require stand_for(a, for_a, letters), stand_for(b, for_b, letters)
   claim stand_for(a + b, for_a + for_b, letters)
-
-  map_join(for_a, for_b, letter => some(letter))
 }
 
 proof fn all_stand_for(trays: [Tray], finished: [Labeled], letters: [Letter]) {
@@ -146,8 +144,6 @@ proof fn packing_keeps_letters(trays: [Tray], finished: [Labeled], letters: [Let
   pieces = finished.flat_map(entry => entry.load.pieces)
   found = trays.flat_map(tray => tray.letters)
   prove is_permutation(pieces, pieces_for(letters))
-  prove pieces_for(letters).map(piece => letters.get(piece.position))
-    == letters.map(letter => some(letter))
   prove every letter in found + letters { found.count_of(letter) == letters.count_of(letter) } by {
     counts_alike(found, letter)
   }
