@@ -10,6 +10,17 @@
   from the tray list and the rates, so the rates have to be the ones that it was paid at.
 - **What is a tray's capacity?** Here it's a number of letters and a weight, so an extra page can
   overfill a tray as well as raise the letter's price.
+- **Should staff move more letters to save more postage?** Here a tray borrows at most half of its
+  minimum, and a group only moves to broader areas. With a minimum of 150, 74 letters go at the full
+  rate beside a full tray of 400 for their own area. So do the 149 left in a 3-digit tray, even if a
+  5-digit tray serves them all and has room. Either could be saved, by more handling.
+- **Should a `?` stand only for a digit?** Here it's any character, so `?????` accepts `n/a!!` as a
+  new address, and that letter is mailed at the full rate.
+- **Should an id with a control character be refused?** Here it's accepted, so two ids that differ
+  only in such a character look alike in the instructions.
+- **Should a file that's cut short, or used twice, be noticed?** Here the files have no totals and no
+  record of earlier changes. A last weight of 25 that's cut to 2 is believed, and running the same
+  changes on the saved list adds their pages again.
 
 ## Rules that must always hold
 1. Every letter that wasn't withdrawn is in exactly one tray, with its changes made, and no other

@@ -74,7 +74,9 @@ and on memory not running out.
 The main claims are on `amend`, in [src/postage/amendment.stet](src/postage/amendment.stet).
 
 **Proved of every call:**
-- Terms that fit together are accepted as a tariff.
+- A tariff is accepted if its weight steps rise, each level has a price for each step, its codes are
+  well formed, no area, level or code is listed twice, and each area has a known level and leads up
+  to one whose minimum is 1 and that has no parent.
 - Trays that meet the postal rules, with changes that can be made, get an amendment, as long as all
   the letters would cost under 900 trillion at the tariff's highest price. Trays that break a rule
   and changes that can't be made are refused.
@@ -108,7 +110,9 @@ build whose proofs weren't run, where a wrong answer would panic.
   followed, on random mailings and on ones of 200,000 letters.
 - That an instruction names no unknown letter, that a tray is started before letters are moved to
   it, and the count in "move the remaining 3 letters".
-- Which of the valid repackings is chosen: for instance, that no letter moves to a broader area past
-  a tray with room for it, and how many letters a tray may borrow.
+- That a changed tray keeps any discount. The proofs would allow all its letters to go at the full
+  rate. Tests check that letters don't move to a broader area past a tray with room for them, or
+  when they could make a tray of their own, and that a tray borrows only the letters that it needs.
+- The time that a repacking takes.
 - That each kind of bad tariff is refused, the reason that a refusal gives, and the order of a
   statement's lines.
