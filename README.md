@@ -112,7 +112,8 @@ build whose proofs weren't run, where a wrong answer would panic.
   it, and the count in "move the remaining 3 letters".
 - That a changed tray keeps any discount. The proofs would allow all its letters to go at the full
   rate. Tests check that letters don't move to a broader area past a tray with room for them, or
-  when they could make a tray of their own, and that a tray borrows only the letters that it needs.
+  when they could make a tray of their own.
+- That a tray borrows nothing if displaced letters would do, and how many it may borrow.
 - The time that a repacking takes.
 - That each kind of bad tariff is refused, the reason that a refusal gives, and the order of a
   statement's lines.
