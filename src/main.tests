@@ -23,6 +23,13 @@ fn error_result(exit_code: u8, message: Str) -> CommandResult {
   CommandResult { exit_code, stderr: "amend-mailing: {message}\n" }
 }
 
+// L10 has been moved to a new tray, and the difference is due.
+fn goes_at_full_rate(result: CommandResult) -> Bool {
+  result.exit_code == 0
+    and result.stdout.contains("labeled mixed.\n3. From tray T3 to tray new-1, move L10.\n")
+    and result.stdout.ends_with("Balance due      0.19\n")
+}
+
 test "the example is amended" with scenarios {
   with_example(() => {
     expect run_command(inputs) == CommandResult { stdout: example_report }
@@ -59,6 +66,40 @@ test "input that can't be used exits with 1, and says why" with scenarios {
     write_file("tariff.json", tariff_json.replace(`"parent": "222"`, `"parent": "221"`))
     expect run_command(inputs)
       == error_result(1, "tariff.json: area 22201 has the unknown parent 221")
+  })
+}
+
+test "a letter can't be readdressed to junk" with scenarios {
+  (junk, shown) =
+    each(("222O1", "222O1"), ("#REF!", `"#REF!"`), ("n/a!!", `"n/a!!"`), ("22 01", `"22 01"`))
+  with_example(() => {
+    expect run_with_changes("L10,readdress,{junk}\n")
+      == error_result(1, "letter L10 is readdressed to {shown}, which no area serves")
+  })
+}
+
+test "any five digits can go at the full rate" with scenarios {
+  with_example(() => {
+    expect goes_at_full_rate(run_with_changes("L10,readdress,99999\n"))
+  })
+}
+
+test "a tray list with a junk address is refused" with scenarios {
+  with_example(() => {
+    write_file("trays.csv", trays_csv + "T4,mixed,L15,n/a!!,20\n")
+    expect run_with_changes("")
+      == error_result(1, `tray T4 doesn't serve letter L15, which is addressed to "n/a!!"`)
+  })
+}
+
+test "a ? stands for a digit after whatever a code spells out" with scenarios {
+  with_example(() => {
+    write_file("tariff.json", tariff_json.replace(`["22201"]`, `["22201", "22201-????"]`))
+    output = run_with_changes("L10,readdress,22201-1234\n").stdout
+    expect output.contains("1. In tray T3, readdress L10 to 22201-1234.\n\n")
+      and output.ends_with("Nothing due      0.00\n")
+    expect run_with_changes("L10,readdress,22201-12A4\n")
+      == error_result(1, "letter L10 is readdressed to 22201-12A4, which no area serves")
   })
 }
 
