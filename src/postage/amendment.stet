@@ -2,6 +2,7 @@
 // instructions for repacking it, the amended statement and the balance or refund.
 part proofs/amendment
 
+import ./areas { is_listed }
 import ./changes { Change, apply_changes, can_be_made, net_changes }
 import ./following { labels_follow, letters_follow }
 import ./instructions { Instruction, change_instructions, packing_instructions }
@@ -63,6 +64,13 @@ pub fn amend(tariff: Tariff, trays: [Tray], changes: [Change]) -> Amendment {
   claim if succeeds {
     apply_changes(tariff, trays, changes) returns edited
       and is_repacking(tariff, trays, edited, result.trays)
+  }
+
+  // Nobody pays for a letter whose address matches none of the tariff's codes.
+  claim if succeeds {
+    every tray in result.trays {
+      every letter in tray.letters { is_listed(tariff.hierarchy.listed, letter.postal_code) }
+    }
   }
 
   claim if succeeds {

@@ -34,10 +34,10 @@ pub AreaProblem is Shown {
   }
 }
 
-// A ? in a listed code stands for any one character. An address can't have one itself.
+// A ? in a listed code stands for one digit. An address can't have one itself.
 pub spec fn matches(pattern: [u8], code: [u8]) -> Bool {
   pattern.size == code.size and every at, c in code {
-    c < 128 and c != '?' and (pattern[at] == c or pattern[at] == '?')
+    c < 128 and c != '?' and (pattern[at] == c or (pattern[at] == '?' and c.is_digit()))
   }
 }
 

@@ -95,6 +95,19 @@ fn random_areas(edit rng: random.Rng) -> List<Area> {
   areas
 }
 
+// Replaces one character with a digit, a neighbor of the digits, or any other that's ASCII.
+pub fn mistyped(edit rng: random.Rng, code: Name) -> Name {
+  var bytes = copy code.bytes
+  bytes[rng.below(bytes.size)] = if rng.below(2) == 0 {
+    u8('/' + rng.below(12))
+  } else {
+    u8(rng.below(128))
+  }
+
+  text = bytes.utf8_lossy()
+  if text.trim() == text { text } else { code }
+}
+
 fn pick(edit rng: random.Rng, names: [Text]) -> Text { names[rng.below(names.size)] }
 
 fn random_tray(edit rng: random.Rng, terms: Terms, codes: [Text], id: Name) -> Tray {

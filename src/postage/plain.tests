@@ -7,7 +7,8 @@ fn area_named(terms: Terms, name: Str) -> Area {
 }
 
 fn matches(pattern: Str, code: Str) -> Bool {
-  pattern.size == code.size and code.starts_with(pattern.replace("?", ""))
+  rest = code.strip_prefix(pattern.replace("?", "")) else return false
+  pattern.size == code.size and rest.chars.all(c => c is '0'..='9')
 }
 
 // Returns the areas that serve a code, narrowest first.

@@ -1,12 +1,19 @@
 // Tries the spec's rules on random mailings, with none of the library's own lookups or checks.
+import random
 import ./amendment { amend }
-import ./generated { Case, crowded_case, random_case }
+import ./generated { Case, crowded_case, mistyped, random_case }
 import ./mailing { Letter, Tray }
 import ./plain { areas_serving, level_for, rate_for }
+import ./samples { readdress }
 import ./tariff { Money, Rate, Tariff, Terms }
 
 fn amended_trays(case: Case) -> List<Tray> {
   amend(Tariff(case.terms), case.trays, case.changes).trays
+}
+
+fn is_accepted(case: Case) -> Bool {
+  _ = amended_trays(case) catch _ { return false }
+  true
 }
 
 // Makes the changes one at a time, and returns none if the letter is withdrawn.
@@ -48,6 +55,25 @@ test "every remaining letter is in exactly one tray, which serves it" (seed: u64
   expect trays.sum(tray => tray.letters.size) == remaining.size
   for letter in remaining {
     expect areas_serving(case.terms, letter.postal_code).has(holder(trays, letter).area)
+  }
+}
+
+test "a mistyped address is mailed only if the tariff's codes match it" (seed: u64) {
+  var rng = random.new(seed)
+  case = random_case(seed)
+  if case.trays.is_empty() { return }
+
+  at = rng.below(case.trays.size)
+  letter = case.trays[at].letters[0]
+  for _ in 0..20 {
+    code = mistyped(edit rng, letter.postal_code)
+    areas = areas_serving(case.terms, code)
+    expect is_accepted(Case { ..case, changes: [readdress(letter.id, code)] })
+      == not areas.is_empty()
+
+    var listed = Case { ..case, changes: [] }
+    listed.trays[at].letters[0].postal_code = code
+    expect is_accepted(listed) == areas.has(case.trays[at].area)
   }
 }
 
