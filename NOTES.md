@@ -14,8 +14,6 @@
   minimum, and a group only moves to broader areas. With a minimum of 150, 74 letters go at the full
   rate beside a full tray of 400 for their own area. So do the 149 left in a 3-digit tray, even if a
   5-digit tray serves them all and has room. Either could be saved, by more handling.
-- **Should a `?` stand only for a digit?** Here it's any character, so `?????` accepts `n/a!!` as a
-  new address, and that letter is mailed at the full rate.
 - **Should an id with a control character be refused?** Here it's accepted, so two ids that differ
   only in such a character look alike in the instructions.
 - **Should a file that's cut short, or used twice, be noticed?** Here the files have no totals and no
@@ -36,6 +34,7 @@
 8. A valid mailing with valid changes gets an answer, unless its postage is too large to add up.
 9. Letters don't move up from an area if one of its trays has room for them, or if enough of them to
    meet its minimum would fit in a tray.
+10. No letter is mailed to an address that the tariff's codes don't match. A `?` matches one digit.
 
 ## Other rules that a user would notice
 Changes:

@@ -26,7 +26,7 @@ decimal places, in any one unit, and prices have up to four.
 | `levels` | Each sort level's `name`, the `minimum` number of letters in a tray, and its `prices`, one for each weight step |
 | `areas` | Each area's `name`, `level`, `parent` and postal `codes` |
 
-A code may end in `?`s, each of which stands for one character. An address belongs to the area whose
+A code may end in `?`s, each of which stands for one digit. An address belongs to the area whose
 code matches it with the fewest `?`s, and is also served by every area above that one. An area with
 no parent takes whatever is left, so its level's minimum has to be 1.
 

@@ -245,7 +245,15 @@ pub fn Hierarchy.narrowest_for(self, code: Str) -> Str? {
   if not code.is_ascii() or code.has('?') { return none }
   proof matches_are_indexed(@area_by_code, @listed, code)
   same_length = try @area_by_code.get(code.size)
-  for fixed in reverse 0..code.size + 1 {
+
+  // Whatever a ? can't stand for has to be in the listed code's fixed beginning.
+  least_fixed = if code.bytes.find_last_where(c => not c.is_digit()) is some(at) {
+    at + 1
+  } else {
+    0
+  }
+
+  for fixed in reverse least_fixed..code.size + 1 {
     // No code with fewer ?s matches.
     invariant every longer in fixed..code.size + 1 {
       entry(@area_by_code, code.size, code.first_bytes(longer)) is none

@@ -16,11 +16,15 @@ test "a code belongs to the area that lists it most exactly" {
   expect capital().narrowest_for("20001") == "20001"
   expect capital().narrowest_for("20002") == "200"
   expect capital().narrowest_for("20041") == "virginia"
-  expect capital().narrowest_for("N10 3AB") == "london"
+  expect capital().narrowest_for("N10 312") == "london"
 }
 
 test "a code that isn't listed, or has the wrong length, has no area" {
   expect capital().narrowest_for(each("99999", "2000", "200011", "", "200é", "2000?")) is none
+}
+
+test "a ? stands for nothing but a digit" {
+  expect capital().narrowest_for(each("200O1", "2000/", "2000:", "22 01", "N10 3AB")) is none
 }
 
 test "an area serves its own codes and those of the areas inside it" {

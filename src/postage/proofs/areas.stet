@@ -159,12 +159,18 @@ spec fn is_address(code: [u8]) -> Bool {
   every c in code { c < 128 and c != '?' }
 }
 
+// A ? can stand for each character from this one on.
+spec fn is_free_from(code: [u8], start: Int) -> Bool {
+  every at, c in code { at < start or c.is_digit() }
+}
+
 proof fn matches_by_start(pattern: Str, code: Str) {
   require is_well_formed(pattern), is_address(code)
   claim free_characters(pattern) == pattern.size - fixed_part(pattern).size
   claim matches(pattern, code)
     == (pattern.size == code.size
-      and code.first_bytes(fixed_part(pattern).size) == fixed_part(pattern))
+      and code.first_bytes(fixed_part(pattern).size) == fixed_part(pattern)
+      and is_free_from(code, fixed_part(pattern).size))
 }
 
 proof fn matches_are_indexed(index: CodeIndex, list: [Area], code: Str) {
@@ -173,6 +179,7 @@ proof fn matches_are_indexed(index: CodeIndex, list: [Area], code: Str) {
     every pattern in area.codes {
       if matches(pattern, code) {
         entry(index, code.size, code.first_bytes(code.size - free_characters(pattern))) == area.name
+          and is_free_from(code, code.size - free_characters(pattern))
       }
     }
   } by {
@@ -182,7 +189,7 @@ proof fn matches_are_indexed(index: CodeIndex, list: [Area], code: Str) {
 
 proof fn longest_is_best(index: CodeIndex, list: [Area], code: Str, fixed: Int, name: Str) {
   require is_index_of(index, list), is_address(code), 0 <= fixed <= code.size
-  require entry(index, code.size, code.first_bytes(fixed)) == name
+  require entry(index, code.size, code.first_bytes(fixed)) == name and is_free_from(code, fixed)
   require every longer in fixed + 1..code.size + 1 {
     entry(index, code.size, code.first_bytes(longer)) is none
   }
