@@ -34,7 +34,8 @@
 8. A valid mailing with valid changes gets an answer, unless its postage is too large to add up.
 9. Letters don't move up from an area if one of its trays has room for them, or if enough of them to
    meet its minimum would fit in a tray.
-10. No letter is mailed to an address that the tariff's codes don't match. A `?` matches one digit.
+10. No letter is mailed to an address that the tariff's codes don't match. A `?` matches one digit,
+    or one of the tariff's `code_characters` if it gives them.
 
 ## Other rules that a user would notice
 Changes:

@@ -25,10 +25,16 @@ decimal places, in any one unit, and prices have up to four.
 | `weight_steps` | The most that a letter may weigh at each price, lightest first |
 | `levels` | Each sort level's `name`, the `minimum` number of letters in a tray, and its `prices`, one for each weight step |
 | `areas` | Each area's `name`, `level`, `parent` and postal `codes` |
+| `code_characters` | Optional. A text with the characters that a `?` stands for, in place of the digits |
 
-A code may end in `?`s, each of which stands for one digit. An address belongs to the area whose
-code matches it with the fewest `?`s, and is also served by every area above that one. An area with
-no parent takes whatever is left, so its level's minimum has to be 1.
+A code may end in `?`s. Each stands for one digit, or if the tariff has `code_characters`, for any
+one of just those. Case matters there, a space may be among them, and repeats are harmless. The
+tariff is refused if that text is empty, or has a `?`, a control character or anything that isn't
+ASCII.
+
+An address belongs to the area whose code matches it with the fewest `?`s, and is also served by
+every area above that one. An area with no parent takes whatever is left, so its level's minimum has
+to be 1.
 
 **The tray list** is CSV with a row for each letter: `tray,area,letter,postal_code,weight`. `area` is
 the tray's label.
@@ -62,9 +68,10 @@ pub fn pull_letter(tariff_json: Str, trays: [Tray]) -> Text {
 }
 ```
 
-An `Amendment` also has the `instructions`, the repacked `trays`, and the `paid` and `amended`
-statements. [NOTES.md](NOTES.md) says how trays are repacked. That favors narrow areas and
-few moves, but doesn't search for the cheapest possible sort.
+`Terms` has the tariff's fields, and may leave out `code_characters` too. An `Amendment` also has the
+`instructions`, the repacked `trays`, and the `paid` and `amended` statements. [NOTES.md](NOTES.md)
+says how trays are repacked. That favors narrow areas and few moves, but doesn't search for the
+cheapest possible sort.
 
 ## What's proved, checked and tested
 
@@ -76,7 +83,8 @@ The main claims are on `amend`, in [src/postage/amendment.stet](src/postage/amen
 **Proved of every call:**
 - A tariff is accepted if its weight steps rise, each level has a price for each step, its codes are
   well formed, no area, level or code is listed twice, and each area has a known level and leads up
-  to one whose minimum is 1 and that has no parent.
+  to one whose minimum is 1 and that has no parent. Its `code_characters` have to be valid too, and
+  it's refused if they aren't.
 - Trays that meet the postal rules, with changes that can be made, get an amendment, as long as all
   the letters would cost under 900 trillion at the tariff's highest price. Trays that break a rule
   and changes that can't be made are refused.
@@ -84,13 +92,15 @@ The main claims are on `amend`, in [src/postage/amendment.stet](src/postage/amen
 
 **Proved of the lookups,** against the terms as they were given:
 - An address belongs to the area that matches it with the fewest `?`s, and is served by just that
-  area and those above it.
+  area and those above it. A `?` matches just the terms' `code_characters`. That those are the
+  digits when they're left out is only tested.
 - A label has the minimum and prices of its area's level, and a letter pays the price of the
   lightest step that allows its weight.
 
 **Proved of every amendment:**
 - Just the withdrawn letters are removed. Each other letter has its last address and the weight of
   all its extra pages, and is in exactly one tray, which serves it. There are no other letters.
+- Every letter's address matches one of the tariff's codes.
 - No tray is below its minimum or above its capacity.
 - A tray with no withdrawn or changed letter is still in use, with the same label. Each of its
   letters is still in a tray with that label, and so has the same price.
@@ -115,5 +125,5 @@ build whose proofs weren't run, where a wrong answer would panic.
   when they could make a tray of their own.
 - That a tray borrows nothing if displaced letters would do, and how many it may borrow.
 - The time that a repacking takes.
-- That each kind of bad tariff is refused, the reason that a refusal gives, and the order of a
+- That each other kind of bad tariff is refused, the reason that a refusal gives, and the order of a
   statement's lines.

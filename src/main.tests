@@ -103,6 +103,29 @@ test "a ? stands for a digit after whatever a code spells out" with scenarios {
   })
 }
 
+fn write_code_characters(characters: Str) {
+  field = "\"code_characters\": {json.quote(characters)}, "
+  write_file("tariff.json", tariff_json.replace(`"areas"`, field + `"areas"`))
+}
+
+test "a tariff may say which characters a ? stands for" with scenarios {
+  with_example(() => {
+    write_code_characters("0123456789ABK")
+    expect goes_at_full_rate(run_with_changes("L10,readdress,K1A0B\n"))
+    expect run_with_changes("L10,readdress,k1a0b\n")
+      == error_result(1, "letter L10 is readdressed to k1a0b, which no area serves")
+  })
+}
+
+test "a tariff with bad code characters is refused" with scenarios {
+  characters = each("", "0123456789?")
+  reason = "code_characters can't be empty, and must be ASCII, with no ? and no control character"
+  with_example(() => {
+    write_code_characters(characters)
+    expect run_command(inputs) == error_result(1, "tariff.json: {reason}")
+  })
+}
+
 test "a misspelled field or a negative price in the tariff is refused" with scenarios {
   (right, wrong) = each((`"codes"`, `"code"`), ("0.593", "-0.593"))
   with_example(() => {

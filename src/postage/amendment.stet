@@ -69,7 +69,9 @@ pub fn amend(tariff: Tariff, trays: [Tray], changes: [Change]) -> Amendment {
   // Nobody pays for a letter whose address matches none of the tariff's codes.
   claim if succeeds {
     every tray in result.trays {
-      every letter in tray.letters { is_listed(tariff.hierarchy.listed, letter.postal_code) }
+      every letter in tray.letters {
+        is_listed(tariff.hierarchy.listed, tariff.hierarchy.code_characters, letter.postal_code)
+      }
     }
   }
 

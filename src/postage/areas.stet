@@ -34,34 +34,43 @@ pub AreaProblem is Shown {
   }
 }
 
-// A ? in a listed code stands for one digit. An address can't have one itself.
-pub spec fn matches(pattern: [u8], code: [u8]) -> Bool {
+// A ? in a listed code stands for any one of `characters`. An address can't have a ? itself.
+pub spec fn matches(pattern: [u8], characters: AsciiSet, code: [u8]) -> Bool {
   pattern.size == code.size and every at, c in code {
-    c < 128 and c != '?' and (pattern[at] == c or (pattern[at] == '?' and c.is_digit()))
+    c < 128 and c != '?' and (pattern[at] == c or (pattern[at] == '?' and characters.has(c)))
   }
 }
 
 pub spec fn free_characters(pattern: [u8]) -> Int { pattern.count(c => c == '?') }
 
-pub spec fn is_listed(areas: [Area], code: Str) -> Bool {
+pub spec fn is_listed(areas: [Area], characters: AsciiSet, code: Str) -> Bool {
   any area in areas {
-    any pattern in area.codes { matches(pattern, code) }
+    any pattern in area.codes { matches(pattern, characters, code) }
   }
 }
 
 // The area matches the code with fewer ?s than any other area does.
-pub spec fn is_best_match(areas: [Area], name: Str, code: Str) -> Bool {
+pub spec fn is_best_match(areas: [Area], characters: AsciiSet, name: Str, code: Str) -> Bool {
   any area in areas {
     area.name == name and any pattern in area.codes {
-      matches(pattern, code) and others_need_more(areas, name, code, free_characters(pattern))
+      matches(pattern, characters, code)
+        and others_need_more(areas, characters, name, code, free_characters(pattern))
     }
   }
 }
 
-pub spec fn others_need_more(areas: [Area], name: Str, code: Str, free: Int) -> Bool {
+pub spec fn others_need_more(
+  areas: [Area],
+  characters: AsciiSet,
+  name: Str,
+  code: Str,
+  free: Int,
+) -> Bool {
   every other in areas {
     every pattern in other.codes {
-      if other.name != name and matches(pattern, code) { free_characters(pattern) > free }
+      if other.name != name and matches(pattern, characters, code) {
+        free_characters(pattern) > free
+      }
     }
   }
 }
@@ -94,6 +103,7 @@ pub spec fn form_a_hierarchy(areas: [Area]) -> Bool {
 
 pub type Hierarchy {
   pub readonly listed: ProofOnly<List<Area>>,  // The areas as staff supplied them.
+  pub readonly code_characters: AsciiSet,      // What a ? stands for.
   areas: Map<Text, Area>,
   area_by_code: CodeIndex,
   pub readonly narrowest_first: List<Text>,
@@ -105,9 +115,11 @@ pub type Hierarchy {
 // For each length of code, the area that lists each fixed beginning.
 type CodeIndex = Map<Int, Map<Text, Text>>
 
-pub fn Hierarchy.new(list: [Area]) -> Hierarchy {
+pub fn Hierarchy.new(list: [Area], code_characters: AsciiSet) -> Hierarchy {
   claim if form_a_hierarchy(list) { succeeds }
-  claim if succeeds { result.listed == list }
+  claim if succeeds {
+    result.listed == list and result.code_characters == code_characters
+  }
 
   areas = by_name(list)
   prove every area in list {
@@ -117,7 +129,13 @@ pub fn Hierarchy.new(list: [Area]) -> Hierarchy {
   }
 
   narrowest_first = order_by_depth(areas)
-  Hierarchy { listed: proof_only(list), areas, area_by_code: index_codes(list), narrowest_first }
+  Hierarchy {
+    listed: proof_only(list),
+    code_characters,
+    areas,
+    area_by_code: index_codes(list),
+    narrowest_first,
+  }
 }
 
 fn by_name(list: [Area]) -> Map<Text, Area> {
@@ -234,25 +252,20 @@ pub fn Hierarchy.get(self, name: Str) -> read Area? {
 // Returns the area that lists this code, or else the matching code with the fewest ?s. The length
 // has to match, so that a code which has lost a leading zero isn't sent to the wrong area.
 pub fn Hierarchy.narrowest_for(self, code: Str) -> Str? {
-  claim (result is not none) == is_listed(@listed, code)
+  claim (result is not none) == is_listed(@listed, @code_characters, code)
   claim if result is some(name) {
-    is_best_match(@listed, name, code) and @get(name) is not none
+    is_best_match(@listed, @code_characters, name, code) and @get(name) is not none
   }
 
   claim never panics
   claim terminates
 
   if not code.is_ascii() or code.has('?') { return none }
-  proof matches_are_indexed(@area_by_code, @listed, code)
+  proof matches_are_indexed(@area_by_code, @listed, @code_characters, code)
   same_length = try @area_by_code.get(code.size)
 
   // Whatever a ? can't stand for has to be in the listed code's fixed beginning.
-  least_fixed = if code.bytes.find_last_where(c => not c.is_digit()) is some(at) {
-    at + 1
-  } else {
-    0
-  }
-
+  least_fixed = (code.bytes.find_last_where(c => not @code_characters.has(c)) else -1) + 1
   for fixed in reverse least_fixed..code.size + 1 {
     // No code with fewer ?s matches.
     invariant every longer in fixed..code.size + 1 {
@@ -260,7 +273,7 @@ pub fn Hierarchy.narrowest_for(self, code: Str) -> Str? {
     }
 
     if same_length.get(code.first_bytes(fixed)) is some(area) {
-      proof longest_is_best(@area_by_code, @listed, code, fixed, area)
+      proof longest_is_best(@area_by_code, @listed, @code_characters, code, fixed, area)
       return area
     }
   }

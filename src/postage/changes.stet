@@ -84,8 +84,9 @@ pub spec fn has_letter(trays: [Tray], id: Str) -> Bool {
 // The letter is withdrawn, or else ends up with an area, a weight step and room in an empty tray.
 pub spec fn can_be_changed(tariff: Tariff, changes: [Change], letter: Letter) -> Bool {
   units = letter.weight.units + pages_added(changes, letter.id) * tariff.page_weight.units
+  code = last_address(changes, letter.id) else letter.postal_code
   is_withdrawn(changes, letter.id)
-    or (is_listed(tariff.hierarchy.listed, last_address(changes, letter.id) else letter.postal_code)
+    or (is_listed(tariff.hierarchy.listed, tariff.hierarchy.code_characters, code)
       and units <= tariff.capacity.weight.units
       and any limit in tariff.weight_steps { units <= limit.units })
 }

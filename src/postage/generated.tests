@@ -72,7 +72,15 @@ pub fn random_terms(edit rng: random.Rng) -> Terms {
 
   rng.shuffle(edit terms.levels)
   terms.areas = random_areas(edit rng)
+  if rng.below(2) == 0 { terms.code_characters = random_code_characters(edit rng) }
   terms
+}
+
+// It has 0 and 1, so that every pattern matches one of the short codes.
+fn random_code_characters(edit rng: random.Rng) -> Text {
+  var characters: Text = "01"
+  for _ in 0..rng.below(100) { characters.push_char(Char(u8(' ' + rng.below(95)))) }
+  characters.replace("?", "")
 }
 
 // There may be several top areas, which use levels 0 and 1. An area has any number of codes, which

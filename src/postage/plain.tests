@@ -6,15 +6,15 @@ fn area_named(terms: Terms, name: Str) -> Area {
   terms.areas.first_where(area => area.name == name) else panic("there's no such area")
 }
 
-fn matches(pattern: Str, code: Str) -> Bool {
+fn matches(terms: Terms, pattern: Str, code: Str) -> Bool {
   rest = code.strip_prefix(pattern.replace("?", "")) else return false
-  pattern.size == code.size and rest.chars.all(c => c is '0'..='9')
+  pattern.size == code.size and rest.chars.all(c => terms.code_characters.char_list().has(c))
 }
 
 // Returns the areas that serve a code, narrowest first.
 pub fn areas_serving(terms: Terms, code: Str) -> List<Text> {
   listings = terms.areas.flat_map(area => area.codes.map(pattern => (pattern, area.name)))
-  best = listings.filter(entry => matches(entry.0, code)).min_by(entry => entry.0.count("?"))
+  best = listings.filter(entry => matches(terms, entry.0, code)).min_by(entry => entry.0.count("?"))
     else return []
 
   var chain: List<Text> = [best.1]

@@ -27,6 +27,7 @@ pub data Terms is Json {
   weight_steps: List<Weight>,  // The most that a letter may weigh at each price, lightest first.
   levels: List<Level>,
   areas: List<Area>,
+  code_characters: Text = "0123456789",  // A ? in an area's code stands for any one of these.
 }
 
 // What a letter pays in a tray of this level, if it weighs no more than `up_to`.
@@ -38,6 +39,7 @@ pub type TariffProblem =
   | wrong_price_count(level: Text)
   | unknown_level(area: Text, level: Text)
   | no_fallback(area: Text)
+  | bad_code_characters
 
 pub TariffProblem is Shown {
   fn text(self) -> LogLine {
@@ -48,6 +50,8 @@ pub TariffProblem is Shown {
       :unknown_level(area, level) => "area {area} has the unknown level {level}"
       :no_fallback(area) =>
         "area {area} has no parent to merge into, so its level needs a minimum of 1"
+      :bad_code_characters =>
+        "code_characters can't be empty, and must be ASCII, with no ? and no control character"
     }
   }
 }
@@ -71,6 +75,10 @@ pub spec fn has_level(levels: [Level], area: Area) -> Bool {
   }
 }
 
+pub spec fn are_code_characters(characters: [u8]) -> Bool {
+  characters.size > 0 and every c in characters { 32 <= c < 127 and c != '?' }
+}
+
 pub spec fn fit_together(terms: Terms) -> Bool {
   steps = terms.weight_steps
   steps.size > 0
@@ -79,10 +87,12 @@ pub spec fn fit_together(terms: Terms) -> Bool {
     and (every level in terms.levels { level.prices.size == steps.size })
     and (every area in terms.areas { has_level(terms.levels, area) })
     and form_a_hierarchy(terms.areas)
+    and are_code_characters(terms.code_characters)
 }
 
 pub fn Tariff.new(terms: Terms) -> Tariff {
   claim if fit_together(terms) { succeeds }
+  claim if succeeds { are_code_characters(terms.code_characters) }
   claim never panics
   claim terminates
   claim if succeeds {
@@ -91,6 +101,9 @@ pub fn Tariff.new(terms: Terms) -> Tariff {
       and result.weight_steps == terms.weight_steps
       and result.levels == terms.levels
       and result.hierarchy.listed == terms.areas
+      and every c: u8 {
+        result.hierarchy.code_characters.has(c) == terms.code_characters.bytes.has(c)
+      }
   }
 
   steps = terms.weight_steps
@@ -117,12 +130,17 @@ pub fn Tariff.new(terms: Terms) -> Tariff {
     if area.parent is none and minimum > 1 { fail TariffProblem.no_fallback(area.name) }
   }
 
+  characters = terms.code_characters.bytes
+  if characters.is_empty() or characters.any(c => c is not ' '..='~' or c == '?') {
+    fail TariffProblem.bad_code_characters
+  }
+
   Tariff {
     capacity: terms.tray,
     page_weight: terms.page_weight,
     weight_steps: steps,
     levels: terms.levels,
-    hierarchy: Hierarchy(terms.areas),
+    hierarchy: Hierarchy(terms.areas, ascii_set_where(c => characters.has(c))),
   }
 }
 

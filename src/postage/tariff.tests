@@ -48,6 +48,26 @@ test "the broadest area has to take even one letter" {
   expect Tariff(terms) fails TariffProblem.no_fallback("mixed")
 }
 
+fn with_code_characters(code_characters: Text) -> Tariff {
+  Tariff(Terms { ..small_terms(), code_characters })
+}
+
+test "a ? stands for a digit if the terms don't say otherwise" {
+  c = Char(u8(each(0..128)))
+  expect small_tariff().hierarchy.serves("mixed", "9{c}999") == (c is '0'..='9')
+}
+
+test "code characters may be spaces, be repeated, and leave out the digits" {
+  areas = with_code_characters(" A~A ").hierarchy
+  expect areas.narrowest_for("A ~ A") == "mixed" and areas.narrowest_for("20001") == "20001"
+  expect areas.narrowest_for(each("a ~ a", "99999", "20003")) is none
+}
+
+test "code characters have to be printable ASCII, other than ?" {
+  text: Text = each("", "?", "01?", "0\u{0}", "0\t", "\u{1f}0", "0\u{7f}", "0\u{80}", "0é")
+  expect with_code_characters(text) fails TariffProblem.bad_code_characters
+}
+
 test "the lookups agree with a plain search of the terms" (seed: u64) {
   var rng = random.new(seed)
   terms = random_terms(edit rng)

@@ -160,44 +160,52 @@ spec fn is_address(code: [u8]) -> Bool {
 }
 
 // A ? can stand for each character from this one on.
-spec fn is_free_from(code: [u8], start: Int) -> Bool {
-  every at, c in code { at < start or c.is_digit() }
+spec fn is_free_from(code: [u8], start: Int, characters: AsciiSet) -> Bool {
+  every at, c in code { at < start or characters.has(c) }
 }
 
-proof fn matches_by_start(pattern: Str, code: Str) {
+proof fn matches_by_start(pattern: Str, characters: AsciiSet, code: Str) {
   require is_well_formed(pattern), is_address(code)
   claim free_characters(pattern) == pattern.size - fixed_part(pattern).size
-  claim matches(pattern, code)
+  claim matches(pattern, characters, code)
     == (pattern.size == code.size
       and code.first_bytes(fixed_part(pattern).size) == fixed_part(pattern)
-      and is_free_from(code, fixed_part(pattern).size))
+      and is_free_from(code, fixed_part(pattern).size, characters))
 }
 
-proof fn matches_are_indexed(index: CodeIndex, list: [Area], code: Str) {
+proof fn matches_are_indexed(index: CodeIndex, list: [Area], characters: AsciiSet, code: Str) {
   require is_index_of(index, list), is_address(code)
   claim every area in list {
     every pattern in area.codes {
-      if matches(pattern, code) {
+      if matches(pattern, characters, code) {
         entry(index, code.size, code.first_bytes(code.size - free_characters(pattern))) == area.name
-          and is_free_from(code, code.size - free_characters(pattern))
+          and is_free_from(code, code.size - free_characters(pattern), characters)
       }
     }
   } by {
-    matches_by_start(pattern, code)
+    matches_by_start(pattern, characters, code)
   }
 }
 
-proof fn longest_is_best(index: CodeIndex, list: [Area], code: Str, fixed: Int, name: Str) {
+proof fn longest_is_best(
+  index: CodeIndex,
+  list: [Area],
+  characters: AsciiSet,
+  code: Str,
+  fixed: Int,
+  name: Str,
+) {
   require is_index_of(index, list), is_address(code), 0 <= fixed <= code.size
-  require entry(index, code.size, code.first_bytes(fixed)) == name and is_free_from(code, fixed)
+  require entry(index, code.size, code.first_bytes(fixed)) == name
+  require is_free_from(code, fixed, characters)
   require every longer in fixed + 1..code.size + 1 {
     entry(index, code.size, code.first_bytes(longer)) is none
   }
 
-  claim is_best_match(list, name, code)
+  claim is_best_match(list, characters, name, code)
 
-  prove others_need_more(list, name, code, code.size - fixed) by {
-    matches_are_indexed(index, list, code)
+  prove others_need_more(list, characters, name, code, code.size - fixed) by {
+    matches_are_indexed(index, list, characters, code)
   }
 
   start = code.first_bytes(fixed)
@@ -208,7 +216,7 @@ proof fn longest_is_best(index: CodeIndex, list: [Area], code: Str, fixed: Int, 
     if owner.codes.first_where(
       pattern => pattern.size == code.size and fixed_part(pattern) == start
     ) is some(best) {
-      matches_by_start(best, code)
+      matches_by_start(best, characters, code)
     }
   }
 }
