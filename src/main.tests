@@ -184,6 +184,34 @@ test "an id can't put control characters in the report" with scenarios {
   })
 }
 
+// Checks that nothing is printed or saved, and that the reason begins with the place.
+fn expect_refused_at(place: Str) {
+  result = run_command("{inputs} --save repacked.csv")
+  expect result.exit_code == 1 and result.stdout == "" and read_file("repacked.csv") is none
+  expect result.stderr.starts_with("amend-mailing: {place}")
+}
+
+test "an id with a control character is refused, even if no change names it" with scenarios {
+  with_example(() => {
+    write_file("trays.csv", trays_csv.replace("L13", "L\u{1}X"))
+    expect_refused_at("trays.csv: line 14")
+  })
+}
+
+test "a level's name with a control character is refused" with scenarios {
+  with_example(() => {
+    write_file("tariff.json", tariff_json.replace("5-digit", `5-\u001bdigit`))
+    expect_refused_at("tariff.json: ")
+  })
+}
+
+test "tabs around a cell don't count, nor does a column that isn't read" with scenarios {
+  with_example(() => {
+    write_file("trays.csv", trays_csv.replace("\n", ",no\u{1}te\n"))
+    expect run_with_changes("\tL10\t,withdraw,\t\n").stdout.contains("In tray T3, withdraw L10.")
+  })
+}
+
 test "damaged input is amended or refused, and never panics or hangs" (
   position: u16,
   new_byte: u8?,
