@@ -1,4 +1,5 @@
 // These tests run the real main on a simulated machine, which starts with the files in example/.
+import random
 import tasks
 import server/scenarios { CommandResult, check_all_or_nothing, read_file, run_command, write_file }
 
@@ -209,6 +210,64 @@ test "tabs around a cell don't count, nor does a column that isn't read" with sc
   with_example(() => {
     write_file("trays.csv", trays_csv.replace("\n", ",no\u{1}te\n"))
     expect run_with_changes("\tL10\t,withdraw,\t\n").stdout.contains("In tray T3, withdraw L10.")
+  })
+}
+
+// The first and last of each run of characters that the report would replace.
+const unprintable: List<(Int, Int)> = [
+  (0, 0x1f),
+  (0x7f, 0x9f),
+  (0x61c, 0x61c),
+  (0x200e, 0x200f),
+  (0x2028, 0x202e),
+  (0x2066, 0x2069),
+  (0x10fe80, 0x10feff),
+]
+
+// Puts one of those in an ASCII word. A tab never goes at either end, where it wouldn't count.
+fn spoiled(edit rng: random.Rng, word: Str) -> Text {
+  (first, last) = unprintable[rng.below(unprintable.size)]
+  c = Char.of(u32(first + rng.below(last - first + 1))) else panic("it's a character")
+  at = rng.below(word.size + 1)
+  if c == '\t' and (at == 0 or at == word.size) { return spoiled(edit rng, word) }
+  "{word.first_bytes(at)}{c}{word.last_bytes(word.size - at)}"
+}
+
+test "no cell may have a character that the report would replace" (seed: u64) with scenarios {
+  (file, text) = each(("trays.csv", trays_csv), ("changes.csv", changes_csv))
+  with_example(() => {
+    var rng = random.new(seed)
+    rows = text.lines().map(line => line.split(',').map(cell => Text(cell)))
+    row = 1 + rng.below(rows.size - 1)
+    for column, cell in rows[row] {
+      var altered = copy rows
+      altered[row][column] = "\"{spoiled(edit rng, cell)}\""
+      write_file(file, altered.map(cells => cells.join(",")).join("\n"))
+      expect_refused_at("{file}: line {row + 1}")
+    }
+  })
+}
+
+test "nor may any text in the tariff, even if it's spelled alike throughout" (seed: u64)
+    with scenarios {
+  with_example(() => {
+    var rng = random.new(seed)
+    parts = tariff_json.split('"').list()
+    for word in Set.of(List.filled_by(parts.size / 2, at => Text(parts[2 * at + 1]))) {
+      altered = json.quote(spoiled(edit rng, word))
+      write_file("tariff.json", tariff_json.replace(json.quote(word), altered))
+      expect_refused_at("tariff.json: ")
+    }
+  })
+}
+
+test "any other character is accepted in a name, and printed as it is" with scenarios {
+  c = each('~', '\u{a0}', 'é', '\u{200d}', '\u{202f}', '\u{fffd}', '\u{10fe7f}')
+  with_example(() => {
+    write_file("tariff.json", tariff_json.replace("mixed", "mi{c}xed"))
+    write_file("trays.csv", trays_csv.replace("L", "L{c}").replace("T", "T{c}"))
+    output = run_with_changes("L{c}10,readdress,99999\n").stdout
+    expect output.contains("labeled mi{c}xed.\n3. From tray T{c}3 to tray new-1, move L{c}10.")
   })
 }
 
