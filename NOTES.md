@@ -14,8 +14,6 @@
   minimum, and a group only moves to broader areas. With a minimum of 150, 74 letters go at the full
   rate beside a full tray of 400 for their own area. So do the 149 left in a 3-digit tray, even if a
   5-digit tray serves them all and has room. Either could be saved, by more handling.
-- **Should an id with a control character be refused?** Here it's accepted, so two ids that differ
-  only in such a character look alike in the instructions.
 - **Should a file that's cut short, or used twice, be noticed?** Here the files have no totals and no
   record of earlier changes. A last weight of 25 that's cut to 2 is believed, and running the same
   changes on the saved list adds their pages again.
@@ -36,6 +34,8 @@
    meet its minimum would fit in a tray.
 10. No letter is mailed to an address that the tariff's codes don't match. A `?` matches one digit,
     or one of the tariff's `code_characters` if it gives them.
+11. The command accepts no id, name or postal code that the report would print with a character
+    replaced by U+FFFD.
 
 ## Other rules that a user would notice
 Changes:
@@ -64,5 +64,6 @@ Money and files:
 - Ids, names and postal codes are compared exactly, apart from spaces around a CSV cell. Postal codes
   are ASCII, and 20001-1234 is served only if an area lists a code of that length.
 - An instruction puts quotes around a name that has a space, a comma or a quote in it, and doubles
-  any quote. A control character is printed as U+FFFD.
+  any quote.
+- The command refuses a control character even in an address that a later change replaces.
 - `--save` refuses to replace an input file.

@@ -15,6 +15,11 @@ tray list, which is the one to use for any later changes. The command exits with
 refused, 2 for a wrong argument or a file that can't be read, and 3 if the results can't be written.
 A million letters take about 2 seconds, or about 5 if every one changes.
 
+An id, a name or a postal code is refused, in any of the three files, if it has a control character,
+a line break or a direction mark, since the report couldn't show it. The message names the file and,
+for CSV, the line. Spaces and tabs around a cell don't count, nor do columns that aren't read. The
+library returns ids exactly, so it doesn't refuse them.
+
 **The tariff** is JSON, as in [example/tariff.json](example/tariff.json). Weights have up to three
 decimal places, in any one unit, and prices have up to four.
 
@@ -118,6 +123,7 @@ build whose proofs weren't run, where a wrong answer would panic.
 **Only tested:**
 - Reading and writing the files, and printing the report. The printed sentences are read back and
   followed, on random mailings and on ones of 200,000 letters.
+- That the command refuses the ids, names and postal codes that it couldn't print.
 - That an instruction names no unknown letter, that a tray is started before letters are moved to
   it, and the count in "move the remaining 3 letters".
 - That a changed tray keeps any discount. The proofs would allow all its letters to go at the full

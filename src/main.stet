@@ -4,6 +4,7 @@ import io
 import json
 import ./postage/amendment { Amendment, amend }
 import ./postage/tariff { Tariff, Terms }
+import ./printable { check_names }
 import ./report { report }
 import ./sheets
 
@@ -23,14 +24,18 @@ Options is cli.Cli {
 // The input was read, but can't be used.
 data Refused { message: LogLine }
 
+fn read_tariff(text: Str) -> Tariff {
+  terms = json.decode_strict<Terms>(text)
+  check_names(terms)
+  Tariff(terms)
+}
+
 fn amend_files(options: Options) -> Amendment {
   tariff_text = io.read_text(options.tariff.path())
   trays_text = io.read_text(options.trays.path())
   changes_text = io.read_text(options.changes.path())
 
-  tariff = Tariff(json.decode_strict<Terms>(tariff_text)) catch e {
-    fail Refused { message: "{options.tariff}: {e}" }
-  }
+  tariff = read_tariff(tariff_text) catch e { fail Refused { message: "{options.tariff}: {e}" } }
 
   trays = sheets.read_trays(trays_text) catch e { fail Refused { message: "{options.trays}: {e}" } }
   changes = sheets.read_changes(changes_text) catch e {

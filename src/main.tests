@@ -178,31 +178,28 @@ test "whatever fails, the saved tray list is the old one or the new one" with sc
   })
 }
 
-test "an id can't put control characters in the report" with scenarios {
-  with_example(() => {
-    write_file("trays.csv", trays_csv.replace("T3", "T\u{1b}3"))
-    expect run_with_changes("L09,withdraw,\n").stdout.contains("In tray T\u{fffd}3, withdraw L09.")
-  })
-}
-
-// Checks that nothing is printed or saved, and that the reason begins with the place.
-fn expect_refused_at(place: Str) {
+// Checks that the file is refused, and that nothing is printed or saved. Returns the reason.
+fn refusal_of(file: Str) -> Text {
   result = run_command("{inputs} --save repacked.csv")
   expect result.exit_code == 1 and result.stdout == "" and read_file("repacked.csv") is none
-  expect result.stderr.starts_with("amend-mailing: {place}")
+  start = "amend-mailing: {file}: "
+  expect result.stderr.starts_with(start)
+  result.stderr.trim_prefix(start).trim_end()
 }
 
 test "an id with a control character is refused, even if no change names it" with scenarios {
   with_example(() => {
     write_file("trays.csv", trays_csv.replace("L13", "L\u{1}X"))
-    expect_refused_at("trays.csv: line 14")
+    expect refusal_of("trays.csv")
+      == `"letter: can't have a control character, a line break or a direction mark, on line 14"`
   })
 }
 
 test "a level's name with a control character is refused" with scenarios {
   with_example(() => {
     write_file("tariff.json", tariff_json.replace("5-digit", `5-\u001bdigit`))
-    expect_refused_at("tariff.json: ")
+    expect refusal_of("tariff.json")
+      == `"5-\x1bdigit" has a control character, a line break or a direction mark`
   })
 }
 
@@ -243,7 +240,7 @@ test "no cell may have a character that the report would replace" (seed: u64) wi
       var altered = copy rows
       altered[row][column] = "\"{spoiled(edit rng, cell)}\""
       write_file(file, altered.map(cells => cells.join(",")).join("\n"))
-      expect_refused_at("{file}: line {row + 1}")
+      expect refusal_of(file).ends_with(", on line {row + 1}\"")
     }
   })
 }
@@ -256,7 +253,7 @@ test "nor may any text in the tariff, even if it's spelled alike throughout" (se
     for word in Set.of(List.filled_by(parts.size / 2, at => Text(parts[2 * at + 1]))) {
       altered = json.quote(spoiled(edit rng, word))
       write_file("tariff.json", tariff_json.replace(json.quote(word), altered))
-      expect_refused_at("tariff.json: ")
+      _ = refusal_of("tariff.json")
     }
   })
 }
@@ -288,7 +285,7 @@ test "damaged input is amended or refused, and never panics or hangs" (
 }
 
 fn amend_texts(texts: [Text]) -> Text {
-  tariff = Tariff(json.decode_strict<Terms>(texts[0]))
+  tariff = read_tariff(texts[0])
   report(amend(tariff, sheets.read_trays(texts[1]), sheets.read_changes(texts[2])))
 }
 

@@ -126,3 +126,8 @@ test "a sentence has one meaning, whatever the names in it" {
 
   for step in steps { expect read_sentence(sentence(step)) == step }
 }
+
+test "an id can't put control characters in the report" {
+  expect instruction_list([:withdraw("T\u{1b}3", "L09")])
+    == "1. In tray T\u{fffd}3, withdraw L09.\n"
+}

@@ -1,15 +1,22 @@
 // Reads the tray list and the changes from CSV, and writes a tray list in the same form.
 import csv
-import ./postage/areas { Name }
 import ./postage/changes { Action, Change }
 import ./postage/mailing { Letter, Tray }
 import ./postage/tariff { Count, Weight }
+import ./printable { Printable }
 
-data TrayRow { tray: Name, area: Name, letter: Name, postal_code: Name, weight: Weight }
+data TrayRow {
+  tray: Printable,
+  area: Printable,
+  letter: Printable,
+  postal_code: Printable,
+  weight: Weight,
+}
+
 TrayRow is csv.Csv
 
 type Verb = withdraw | readdress | add_pages
-data ChangeRow { letter: Name, change: Verb, detail: Name? }
+data ChangeRow { letter: Printable, change: Verb, detail: Printable? }
 ChangeRow is csv.Csv
 
 pub type SheetProblem =
@@ -93,4 +100,4 @@ fn action_of(line: Int, row: ChangeRow) -> Action {
   }
 }
 
-fn page_count(detail: Name?) -> Count? { Count.of(try (try detail).to_int()) }
+fn page_count(detail: Printable?) -> Count? { Count.of(try (try detail).to_int()) }

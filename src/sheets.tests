@@ -1,3 +1,5 @@
+import printf
+import ./postage/areas { Name }
 import ./postage/samples { add_pages, readdress, tray, withdraw }
 
 const trays_header = "tray,area,letter,postal_code,weight\n"
@@ -27,9 +29,18 @@ test "a letter needs an id and a weight above 0" {
   ) fails csv.RecordError { column: "weight", line: 2, .. }
 }
 
-test "a tray list reads back as it was written" (id: Name, area: Name, code: Name, weight: Weight) {
+test "a tray list reads back as it was written, if its names can be printed" (
+  id: Name,
+  area: Name,
+  code: Name,
+  weight: Weight,
+) {
   trays = [tray(id, area, 2, code, weight)]
-  expect read_trays(write_trays(trays)) == trays
+  if [id, area, code].all(name => printf.replace_control_chars(name) == name) {
+    expect read_trays(write_trays(trays)) == trays
+  } else {
+    expect read_trays(write_trays(trays)) fails csv.RecordError { line: 2, .. }
+  }
 }
 
 test "each kind of change is read" {
@@ -47,6 +58,12 @@ test "a change needs the right kind of detail" {
     changes_header + "A1,add_pages,{each("", "0", "-1", "1.5")}"
   ) fails SheetProblem.bad_detail(2, :pages)
   expect read_changes(changes_header + "A1,shred,") fails csv.RecordError { column: "change", .. }
+}
+
+test "an address with a control character is refused, even if a later one replaces it" {
+  expect read_changes(
+    changes_header + "A1,readdress,2\u{1}001\nA1,readdress,20001\n"
+  ) fails csv.RecordError { column: "detail", line: 2, .. }
 }
 
 test "a list may have no rows, but it needs its header" {
