@@ -6,7 +6,12 @@ import ./postage/tariff { Terms }
 pub type Printable = Name
   where is_printable(it), "can't have a control character, a line break or a direction mark"
 
-fn is_printable(name: Str) -> Bool { not name.chars.any(c => c.is_unsafe_to_print()) }
+const plain_ascii = ascii_set_where(c => c is ' '..='~')
+
+// Nearly every name is plain ASCII, which needn't be decoded.
+fn is_printable(name: Str) -> Bool {
+  name.bytes.skip(0, plain_ascii) == name.size or not name.chars.any(c => c.is_unsafe_to_print())
+}
 
 pub data Unprintable { name: Text }
 

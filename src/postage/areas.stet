@@ -263,16 +263,15 @@ pub fn Hierarchy.narrowest_for(self, code: Str) -> Str? {
   if not code.is_ascii() or code.has('?') { return none }
   proof matches_are_indexed(@area_by_code, @listed, @code_characters, code)
   same_length = try @area_by_code.get(code.size)
-
-  // Whatever a ? can't stand for has to be in the listed code's fixed beginning.
-  least_fixed = (code.bytes.find_last_where(c => not @code_characters.has(c)) else -1) + 1
-  for fixed in reverse least_fixed..code.size + 1 {
+  for fixed in reverse 0..code.size + 1 {
     // No code with fewer ?s matches.
     invariant every longer in fixed..code.size + 1 {
       entry(@area_by_code, code.size, code.first_bytes(longer)) is none
     }
 
     if same_length.get(code.first_bytes(fixed)) is some(area) {
+      // If these ?s can't stand for the rest, a code with more of them can't either.
+      if not code.bytes[fixed..].all(c => @code_characters.has(c)) { return none }
       proof longest_is_best(@area_by_code, @listed, @code_characters, code, fixed, area)
       return area
     }
