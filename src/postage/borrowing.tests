@@ -1,0 +1,113 @@
+// How many letters an undersized tray borrows, at the minimums that real mailings have.
+import json
+import random
+import ./amendment { Amendment, amend }
+import ./areas { Name }
+import ./changes { Change }
+import ./mailing { Tray }
+import ./samples { readdress, tray, withdraw }
+import ./tariff { Capacity, Count, Mass, Money, Tariff, Terms }
+
+const tariff_json: Str = embed "../../example/tariff.json"
+
+fn example_tariff(minimum: Count, capacity: Capacity) -> Tariff {
+  var terms = json.decode_strict<Terms>(tariff_json)
+  terms.tray = capacity
+  for edit level in terms.levels[..2] { level.minimum = minimum }
+  Tariff(terms)
+}
+
+fn withdraw_from_a(count: Size) -> List<Change> {
+  List.filled_by(count, at => withdraw("A{at + 1}"))
+}
+
+fn sizes(amendment: Amendment) -> List<Text> {
+  amendment.trays.map(after => "{after.id} {after.area}: {after.letters.size}")
+}
+
+// Counts the letters in tray A that started in another.
+fn borrowed_by_a(amendment: Amendment) -> Int {
+  a = amendment.trays.first_where(after => after.id == "A") else return 0
+  a.letters.count(letter => not letter.id.starts_with("A"))
+}
+
+fn after_withdrawing(count: Size) -> Amendment {
+  tariff = example_tariff(150, Capacity { letters: 500, weight: 11000 })
+  trays = [tray("A", "20001", 150, "20001"), tray("B", "20001", 500, "20001")]
+  amend(tariff, trays, withdraw_from_a(count))
+}
+
+test "a tray that's 3 short of 150 borrows 3" {
+  amendment = after_withdrawing(3)
+  expect sizes(amendment) == ["A 20001: 150", "B 20001: 497"] and borrowed_by_a(amendment) == 3
+  expect amendment.paid.postage == 385.45 and amendment.settlement == :refund(1.78)
+}
+
+test "a tray that's 75 short of 150 borrows 75" {
+  amendment = after_withdrawing(75)
+  expect sizes(amendment) == ["A 20001: 150", "B 20001: 425"] and borrowed_by_a(amendment) == 75
+  expect amendment.settlement == :refund(44.47)
+}
+
+test "a tray that's 76 short of 150 borrows nothing, and loses its discount" {
+  amendment = after_withdrawing(76)
+  expect sizes(amendment) == ["A mixed: 74", "B 20001: 500"] and borrowed_by_a(amendment) == 0
+  expect amendment.settlement == :refund(31.23)
+}
+
+test "at any minimum, a tray borrows up to half of it, rounded down, and no more" {
+  for minimum in List.filled_by(200, at => 3 + at) + [250, 251, 500, 501, 1000, 1001] {
+    // B is full, so A's letters can't join it.
+    full = 2 * minimum
+    tariff = example_tariff(minimum, Capacity { letters: full, weight: Mass(20 * full) })
+    trays = [tray("A", "20001", minimum, "20001"), tray("B", "20001", full, "20001")]
+    half = minimum / 2
+    expect sizes(amend(tariff, trays, withdraw_from_a(half)))
+      == ["A 20001: {minimum}", "B 20001: {full - half}"]
+    expect sizes(amend(tariff, trays, withdraw_from_a(half + 1)))
+      == ["A mixed: {minimum - half - 1}", "B 20001: {full}"]
+  }
+}
+
+// Tray A falls short by about half of its minimum, or by any amount. The other trays have about as
+// many letters to spare between them, or any number.
+test "a tray keeps its discount if a loan within the limit would do" (seed: u64) {
+  var rng = random.new(seed)
+  minimum = 2 + rng.below(each(10, 300))
+  near_half = (minimum / 2 - 1 + rng.below(3)).clamp(1, minimum - 1)
+  short = if rng.below(3) == 0 { 1 + rng.below(minimum - 1) } else { near_half }
+  spare = if rng.below(3) == 0 { rng.below(2 * minimum) } else { short - 1 + rng.below(3) }
+
+  var lenders = List.filled(1 + rng.below(5), minimum)
+  for _ in 0..spare { lenders[rng.below(lenders.size)] += 1 }
+
+  // Either the count or the weight limits a tray, and the fullest has little room or none.
+  grams = 1 + rng.below(99)
+  most = (lenders.max() else panic("there's a lender")) + rng.below(3)
+  capacity = if rng.below(2) == 0 {
+    Capacity { letters: most, weight: Mass(100 * most) }
+  } else {
+    Capacity { letters: 2 * most, weight: Mass(grams * most) }
+  }
+
+  area: Name = if rng.below(2) == 0 { "20001" } else { "200" }
+  var trays =
+    List.filled_by(lenders.size, at => tray("B{at}-", area, lenders[at], "20001", Mass(grams)))
+  trays.push(tray("A", area, minimum, "20001", Mass(grams)))
+  rng.shuffle(edit trays)
+  changes = withdraw_from_a(short).map(change => {
+    if rng.below(4) == 0 { readdress(change.letter, "99999") } else { change }
+  })
+
+  amendment = amend(example_tariff(minimum, capacity), trays, changes)
+  if 2 * short <= minimum and short <= spare {
+    for after in amendment.trays {
+      expect after.area == area or after.letters.all(letter => letter.postal_code == "99999")
+    }
+
+    // A may have been merged into a tray with room, which needs no loan.
+    expect borrowed_by_a(amendment) == short or not amendment.trays.any(after => after.id == "A")
+  } else {
+    expect borrowed_by_a(amendment) == 0
+  }
+}
