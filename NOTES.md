@@ -36,6 +36,9 @@
     or one of the tariff's `code_characters` if it gives them.
 11. The command accepts no id, name or postal code that the report would print with a character
     replaced by U+FFFD.
+12. No top-up borrows more than half of the tray's minimum, rounded down.
+13. A tray that can keep its discount by borrowing within that limit doesn't lose it for want of a
+    loan, where the area's letters all weigh the same and it's the only undersized group.
 
 ## Other rules that a user would notice
 Changes:

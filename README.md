@@ -116,6 +116,9 @@ The main claims are on `amend`, in [src/postage/amendment.stet](src/postage/amen
   letter in its repacked tray, and leaves just those trays in use, with their labels. No step looks
   for a letter in the wrong tray, or removes a tray that still holds one.
 
+**Proved of every top-up:** it borrows no more than half of the tray's minimum, rounded down, from
+the trays that already meet theirs.
+
 **Also checked on every call.** The repacked trays are audited against the rules on letters,
 minimums, capacity and untouched trays. It's proved that they pass, so the audit only matters in a
 build whose proofs weren't run, where a wrong answer would panic.
@@ -129,7 +132,9 @@ build whose proofs weren't run, where a wrong answer would panic.
 - That a changed tray keeps any discount. The proofs would allow all its letters to go at the full
   rate. Tests check that letters don't move to a broader area past a tray with room for them, or
   when they could make a tray of their own.
-- That a tray borrows nothing if displaced letters would do, and how many it may borrow.
+- That a tray borrows nothing if displaced letters would do, and that it does borrow when a loan
+  within the limit would keep its discount. That's tried at minimums of up to 1,001, on an area with
+  one undersized tray, whose letters all weigh the same.
 - The time that a repacking takes.
 - That each other kind of bad tariff is refused, the reason that a refusal gives, and the order of a
   statement's lines.

@@ -2,7 +2,7 @@
 part of station
 
 // This only suggests a load, and the station checks each one that it's given. So no proof relies on
-// it, and if it were out of date, the harm would be a discount that's missed.
+// its being up to date. If it weren't, the harm would be a discount that's missed.
 data Directory { queued: Offers, standing: Offers }
 
 fn Station.directory_of(self, queue: [Load]) -> Directory {

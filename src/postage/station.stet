@@ -272,6 +272,8 @@ fn Station.top_up(
       and queue == old queue
   }
 
+  // The standing trays lend no more than half of the minimum between them.
+  claim 2 * (letters_held(old @standing) - letters_held(@standing)) <= @minimum
   claim never panics
   claim terminates
 
@@ -287,9 +289,11 @@ fn Station.collect(edit self, gifts: [Gift], edit group: Load, edit queue: List<
   proved require every gift in gifts { @can_give(queue, gift.key, gift.value) }
   proved require group.pieces.size + gifts.sum(gift => gift.value) <= group.capacity.letters
   proved require @weight_given(queue, gifts) <= group.room.units
+  proved require 2 * letters_lent(gifts) <= @minimum
   claim is_topping_up(self, group, queue, old self, old group, old queue)
     and queue.size == (old queue).size
   claim group.pieces.size == (old group).pieces.size + gifts.sum(gift => gift.value)
+  claim letters_held(@standing) == letters_held(old @standing) - letters_lent(gifts)
   claim never panics
 
   spec queued = queue
@@ -297,6 +301,7 @@ fn Station.collect(edit self, gifts: [Gift], edit group: Load, edit queue: List<
     invariant is_topping_up(self, group, queue, old self, old group, queued)
       and queue.size == queued.size
     invariant group.pieces.size == (old group).pieces.size + gifts[..done].sum(gift => gift.value)
+    invariant letters_held(@standing) == letters_held(old @standing) - letters_lent(gifts[..done])
     invariant (old self).weight_given(queued, gifts[done..]) <= group.room.units
     invariant every later in done..gifts.size {
       @load_of(queue, gifts[later].key) == (old self).load_of(queued, gifts[later].key)
@@ -316,6 +321,7 @@ fn Station.give(edit self, donor: Donor, count: Int, edit group: Load, edit queu
     and queue.size == (old queue).size
   claim group.pieces.size == (old group).pieces.size + count
     and group.room.units == (old group).room.units - weight
+  claim letters_held(@standing) == letters_held(old @standing) - loan(donor, count)
   claim every other: Donor {
     other == donor or @load_of(queue, other) == (old self).load_of(old queue, other)
   }
@@ -343,9 +349,10 @@ fn Station.plan_top_up(
   edit directory: Directory,
   loan_limit: Int,
 ) -> TopUp? {
-  proved require group.capacity == @capacity
+  proved require group.capacity == @capacity and loan_limit >= 0
   claim if result is some(plan) {
     @is_plan(plan, group, queue)
+      and letters_lent(plan.gifts.entry_list()) <= loan_limit
       and plan.missing == 0
       and max(@minimum, group.pieces.size) <= @capacity.letters
   } else {
@@ -361,6 +368,7 @@ fn Station.plan_top_up(
 
   while plan.missing > 0 {
     invariant @is_plan(plan, group, queue)
+    invariant letters_lent(plan.gifts.entry_list()) == loans <= loan_limit
     decreases plan.missing
 
     // Each light letter leaves more room for the rest, so the search starts afresh for each.
@@ -389,6 +397,9 @@ fn Station.ask(self, donor: Donor, queue: [Load], edit plan: TopUp) -> Bool {
   claim if result {
     plan.missing == (old plan).missing - 1 and plan.gifts.has(donor)
   }
+
+  claim letters_lent(plan.gifts.entry_list())
+    == letters_lent((old plan).gifts.entry_list()) + if result { loan(donor, 1) } else { 0 }
 
   claim never panics
 

@@ -25,6 +25,15 @@ spec fn Station.is_possible(self, plan: TopUp, queue: [Load]) -> Bool {
 
 spec fn letters_promised(plan: TopUp) -> Int { plan.gifts.entry_list().sum(gift => gift.value) }
 
+spec fn letters_held(loads: [Load]) -> Int { loads.sum(load => load.pieces.size) }
+
+// A gift is a loan only if it's from a standing tray. The others' letters needed a place anyway.
+spec fn loan(donor: Donor, count: Int) -> Int {
+  if donor is :standing(_) { count } else { 0 }
+}
+
+spec fn letters_lent(gifts: [Gift]) -> Int { gifts.sum(gift => loan(gift.key, gift.value)) }
+
 spec fn Station.room_at_first(self, plan: TopUp, queue: [Load]) -> Int {
   plan.room.units + @weight_given(queue, plan.gifts.entry_list())
 }
