@@ -1,22 +1,7 @@
 # Notes
 
 ## Open questions about the spec
-- **Is a group one tray, or all of an area's trays?** Here it's one tray. If an area's trays were
-  counted together, a withdrawal from one could cost an untouched tray its rate, which the spec
-  forbids. For the same reason there's no minimum for the mailing as a whole.
-- **What if the tray list already breaks a rule?** An untouched tray that's below its minimum can't
-  both keep its rate and lose its discount. The list is refused, and the tray is named.
-- **Is a withdrawn letter refunded in full?** Here it is, with no fee. What was paid is worked out
-  from the tray list and the rates, so the rates have to be the ones that it was paid at.
-- **What is a tray's capacity?** Here it's a number of letters and a weight, so an extra page can
-  overfill a tray as well as raise the letter's price.
-- **Should staff move more letters to save more postage?** Here a tray borrows at most half of its
-  minimum, and a group only moves to broader areas. With a minimum of 150, 74 letters go at the full
-  rate beside a full tray of 400 for their own area. So do the 149 left in a 3-digit tray, even if a
-  5-digit tray serves them all and has room. Either could be saved, by more handling.
-- **Should a file that's cut short, or used twice, be noticed?** Here the files have no totals and no
-  record of earlier changes. A last weight of 25 that's cut to 2 is believed, and running the same
-  changes on the saved list adds their pages again.
+There are none.
 
 ## Rules that must always hold
 1. Every letter that wasn't withdrawn is in exactly one tray, with its changes made, and no other
@@ -41,10 +26,15 @@
     loan, where the area's letters all weigh the same and it's the only undersized group.
 
 ## Other rules that a user would notice
+Trays:
+- A minimum counts one tray, and not all of an area's trays or the mailing as a whole.
+- A tray's capacity is both a number of letters and a weight, so an extra page can overfill it.
+- A tray list that already breaks a rule is refused, even if the changes would put it right.
+
 Changes:
 - One change that can't be made refuses them all. That's an unknown letter, a new address that no
   area serves, or pages that make a letter too heavy for every weight step or for an empty tray.
-- A letter's extra pages add up, and its last address counts.
+- A letter's extra pages add up, and its last address counts. Only that one has to be served.
 - A withdrawal cancels the letter's earlier changes, and may be repeated. Any other change after it
   is refused.
 
@@ -55,13 +45,17 @@ Repacking:
 - An undersized group is merged whole into a tray for its area, or topped up to the minimum. Failing
   that, the lighter letters of all such groups are pooled, if they make a tray. The others fill what
   room the area's trays have, and the rest move up to the parent area.
-- A top-up uses other displaced letters first. It may then borrow up to half of the minimum from the
-  spare letters of trays for the same area, even untouched ones. Their price stays the same.
+- A top-up uses other displaced letters first. It may then borrow, within rule 12's limit, from the
+  spare letters of trays with the same label, even untouched ones. Their price stays the same.
+- An undersized group only moves to broader areas, even if a narrower tray serves it and has room.
 - Letters are never taken from a tray of another area to save a discount.
 - A group keeps its tray when it moves up, unless it's merged. New trays are named new-1, new-2 and
   so on, skipping any id that's in the tray list.
 
 Money and files:
+- A withdrawn letter is refunded in full, with no fee.
+- What was paid is worked out from the tray list and the rates, so the rates have to be the ones
+  that it was paid at.
 - Each statement's total is rounded once, to the cent, with halves up. The balance or refund is the
   difference between the rounded totals, so several amendments in a row don't drift.
 - Ids, names and postal codes are compared exactly, apart from spaces around a CSV cell. Postal codes
@@ -69,4 +63,5 @@ Money and files:
 - An instruction puts quotes around a name that has a space, a comma or a quote in it, and doubles
   any quote.
 - The command refuses a control character even in an address that a later change replaces.
+- A file that's cut short, or changes that are run twice, needn't be noticed.
 - `--save` refuses to replace an input file.

@@ -15,6 +15,10 @@ tray list, which is the one to use for any later changes. The command exits with
 refused, 2 for a wrong argument or a file that can't be read, and 3 if the results can't be written.
 A million letters take about 2 seconds, or about 5 if every one changes.
 
+The files have no totals and no record of earlier changes, so the command has two limits:
+- It may not notice a file that's cut short. A last weight of 25 that's cut to 2 is believed.
+- It may not notice changes that are run twice. On the saved list, their pages are added again.
+
 An id, a name or a postal code is refused, in any of the three files, if it has a control character,
 a line break or a direction mark, since the report couldn't show it. The message names the file and,
 for CSV, the line. Spaces and tabs around a cell don't count, nor do columns that aren't read. The
