@@ -1,7 +1,8 @@
 # Notes
 
 ## Open questions about the spec
-There are none.
+- When repacking changed no price, does the heading "Repacking by tray" stay? For now it does, with
+  "Repacking changed no price." below it, just as "There is nothing to do." has its heading.
 
 ## Rules that must always hold
 1. Every letter that wasn't withdrawn is in exactly one tray, with its changes made, and no other
@@ -12,7 +13,7 @@ There are none.
 5. A tray that neither loses, gains nor changes a letter keeps its label and its rates. If no
    change touches a tray, its letters keep their prices, even those that it lends to another.
 6. The statement charges each letter once, on the line for its tray's level and its weight step, and
-   what was paid plus the balance, or less the refund, is the amended postage.
+   what was paid plus the balance, or less the refund, is the amended postage plus the fee.
 7. Staff who follow the instructions end up with the trays that the statement describes.
 8. A valid mailing with valid changes gets an answer, unless its postage is too large to add up.
 9. Letters don't move up from an area if one of its trays has room for them, or if enough of them to
@@ -24,6 +25,9 @@ There are none.
 12. No top-up borrows more than half of the tray's minimum, rounded down.
 13. A tray that can keep its discount by borrowing within that limit doesn't lose it for want of a
     loan, where the area's letters all weigh the same and it's the only undersized group.
+14. Each letter's rows in the account add up to its amended price, or 0 if it's withdrawn, less its
+    price paid. So the account's rounding is less than a cent, either way.
+15. Neither the account nor the withdrawal fee alters the instructions, trays or statements.
 
 ## Other rules that a user would notice
 Trays:
@@ -53,15 +57,23 @@ Repacking:
   so on, skipping any id that's in the tray list.
 
 Money and files:
-- A withdrawn letter is refunded in full, with no fee.
+- The withdrawal fee is the tariff's share of what was paid for the withdrawn letters, rounded once,
+  to the cent, with halves up. No other saving bears a fee.
+- The fee isn't postage. It's in neither statement nor the account, and a later amendment neither
+  refunds it nor charges it again.
 - What was paid is worked out from the tray list and the rates, so the rates have to be the ones
   that it was paid at.
 - Each statement's total is rounded once, to the cent, with halves up. The balance or refund is the
-  difference between the rounded totals, so several amendments in a row don't drift.
+  difference between the rounded totals, with the fee added, so the postage of several amendments in
+  a row doesn't drift.
 - Ids, names and postal codes are compared exactly, apart from spaces around a CSV cell. Postal codes
   are ASCII, and 20001-1234 is served only if an area lists a code of that length.
 - An instruction puts quotes around a name that has a space, a comma or a quote in it, and doubles
   any quote.
 - The command refuses a control character even in an address that a later change replaces.
 - A file that's cut short, or changes that are run twice, needn't be noticed.
-- `--save` refuses to replace an input file.
+- `--save` and `--account` refuse to replace an input file, or to name the same file as each other.
+- The account is written first, then the saved list, then the report. A failure stops the rest, and
+  leaves what was already written.
+- The account's tables in the report put commas in large numbers, as the statement does.
+- An account is refused if a line of its tables is too large to add up, at over 900 trillion.
