@@ -59,6 +59,7 @@ Repacking:
 Money and files:
 - The withdrawal fee is the tariff's share of what was paid for the withdrawn letters, rounded once,
   to the cent, with halves up. No other saving bears a fee.
+- Like a price or a weight, the fee's percent may be written in quotes.
 - The fee isn't postage. It's in neither statement nor the account, and a later amendment neither
   refunds it nor charges it again.
 - What was paid is worked out from the tray list and the rates, so the rates have to be the ones

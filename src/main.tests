@@ -300,3 +300,51 @@ test "a bad tray list is refused with its file and line" with scenarios {
 test "a missing argument exits with 2" with scenarios {
   with_example(() => { expect run_command("tariff.json trays.csv").exit_code == 2 })
 }
+
+fn write_fee(percent: Str) {
+  field = "\"withdrawal_fee_percent\": {percent}, "
+  write_file("tariff.json", tariff_json.replace(`"areas"`, field + `"areas"`))
+}
+
+test "the fee follows the amended postage, and comes out of the refund" with scenarios {
+  with_example(() => {
+    write_fee("50")
+    rows = [1, 2, 3, 4, 9, 10, 11, 12, 13, 14].map(n => "L{n.zero_pad(2)},withdraw,\n")
+    expect run_with_changes(rows.join("")).stdout.ends_with("""
+      Total                        4          2.3720
+
+      Amended postage  2.37
+      Withdrawal fee   2.97
+      Already paid     8.30
+      Refund           2.96
+
+      """)
+  })
+}
+
+test "a fee that comes to 0.00 has no line" with scenarios {
+  percent = each("0", "0.84")
+  with_example(() => {
+    write_fee(percent)
+    expect run_with_changes("L02,withdraw,\n").stdout
+      .ends_with("Amended postage  8.27\nAlready paid     8.30\nRefund           0.03\n")
+  })
+}
+
+test "a fee can turn a refund into a balance due" with scenarios {
+  percent = each("12.5", `"12.5"`)
+  with_example(() => {
+    write_fee(percent)
+    expect run_with_changes("L02,withdraw,\n").stdout
+      .ends_with("Withdrawal fee   0.07\nAlready paid     8.30\nBalance due      0.04\n")
+  })
+}
+
+test "a fee has to be a number from 0 to 100, with up to two decimal places" with scenarios {
+  percent =
+    each("-1", "-0.01", "100.01", "2.555", "1e30", "null", "true", `"half"`, `"101"`, "[50]")
+  with_example(() => {
+    write_fee(percent)
+    expect refusal_of("tariff.json").contains("withdrawal_fee_percent")
+  })
+}

@@ -71,12 +71,13 @@ fn statement_table(statement: Statement) -> Text {
 }
 
 fn summary(amendment: Amendment) -> Text {
-  rows: List<List<Text>> = [
-    ["Amended postage", amendment.amended.postage.text().with_commas()],
-    ["Already paid", amendment.paid.postage.text().with_commas()],
-    settlement_row(amendment.settlement),
-  ]
+  var rows: List<List<Text>> = [["Amended postage", amendment.amended.postage.text().with_commas()]]
+  if amendment.withdrawal_fee != 0 {
+    rows.push(["Withdrawal fee", amendment.withdrawal_fee.text().with_commas()])
+  }
 
+  rows.push(["Already paid", amendment.paid.postage.text().with_commas()])
+  rows.push(settlement_row(amendment.settlement))
   unicode.format_table(rows, [:left, :right])
 }
 

@@ -4,6 +4,7 @@ part proofs/amendment
 
 import ./areas { is_listed }
 import ./changes { Change, apply_changes, can_be_made, net_changes }
+import ./fee { fee_for, is_fee_for }
 import ./following { labels_follow, letters_follow }
 import ./instructions { Instruction, change_instructions, packing_instructions }
 import ./mailing {
@@ -12,7 +13,7 @@ import ./mailing {
 }
 import ./repack { repack }
 import ./statement {
-  Settlement, Statement, can_total, is_statement_of, settle, settles, statement_of,
+  Payment, Settlement, Statement, can_total, is_statement_of, settle, settles, statement_of,
 }
 import ./tariff { Tariff }
 
@@ -21,6 +22,7 @@ pub data Amendment {
   trays: List<Tray>,  // The repacked mailing, which can be amended again.
   paid: Statement,
   amended: Statement,
+  withdrawal_fee: Payment,  // It counts in the settlement, but isn't postage.
   settlement: Settlement,
 }
 
@@ -78,7 +80,19 @@ pub fn amend(tariff: Tariff, trays: [Tray], changes: [Change]) -> Amendment {
   claim if succeeds {
     is_statement_of(result.paid, tariff, trays)
       and is_statement_of(result.amended, tariff, result.trays)
-      and settles(result.settlement, result.paid.postage, result.amended.postage)
+      and is_fee_for(result.withdrawal_fee, tariff, trays, changes)
+      and settles(
+        result.settlement,
+        result.paid.postage,
+        result.amended.postage + result.withdrawal_fee,
+      )
+  }
+
+  // The post office never keeps more than it was paid, and keeps nothing unless a letter is
+  // withdrawn.
+  claim if succeeds {
+    0 <= result.withdrawal_fee <= result.paid.postage
+      and (result.withdrawal_fee == 0 or any change in changes { change.action is :withdraw })
   }
 
   claim if succeeds {
@@ -96,8 +110,9 @@ pub fn amend(tariff: Tariff, trays: [Tray], changes: [Change]) -> Amendment {
   proof both_totals_fit(tariff, trays, changes, edited, repacked)
   paid = statement_of(tariff, trays)
   amended = statement_of(tariff, repacked)
-  settlement = settle(paid.postage, amended.postage)
-  Amendment { instructions, trays: repacked, paid, amended, settlement }
+  withdrawal_fee = fee_for(tariff, trays, changes)
+  settlement = settle(paid.postage, amended.postage + withdrawal_fee)
+  Amendment { instructions, trays: repacked, paid, amended, withdrawal_fee, settlement }
 }
 
 fn instructions_for(

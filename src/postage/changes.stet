@@ -139,6 +139,17 @@ internal fn net_changes(changes: [Change]) -> Map<Text, NetChange> {
   by_letter
 }
 
+internal fn withdrawn_ids(changes: [Change]) -> Set<Text> {
+  claim every id: Text { result.has(id) == is_withdrawn(changes, id) }
+
+  var ids = Set<Text>()
+  for change in changes {
+    if change.action is :withdraw { ids.add(change.letter) }
+  }
+
+  ids
+}
+
 // The trays that are returned may be too small or too heavy, or hold letters that they don't serve.
 internal fn apply_changes(tariff: Tariff, trays: [Tray], changes: [Change]) -> List<Tray> {
   proved require every tray in trays { can_deliver(tariff, tray) }

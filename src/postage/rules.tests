@@ -1,11 +1,11 @@
 // Tries the spec's rules on random mailings, with none of the library's own lookups or checks.
 import random
-import ./amendment { amend }
+import ./amendment { Amendment, amend }
 import ./generated { Case, crowded_case, mistyped, random_case }
 import ./mailing { Letter, Tray }
 import ./plain { areas_serving, level_for, rate_for }
 import ./samples { readdress }
-import ./tariff { Money, Rate, Tariff, Terms }
+import ./tariff { Hundredths, Money, Percent, Rate, Tariff, Terms }
 
 fn amended_trays(case: Case) -> List<Tray> {
   amend(Tariff(case.terms), case.trays, case.changes).trays
@@ -46,6 +46,14 @@ fn cents_for(terms: Terms, trays: [Tray]) -> Int {
   }
 
   (total.units + 50) / 100
+}
+
+fn cents_owed(amendment: Amendment) -> Int {
+  match amendment.settlement {
+    :balance_due(amount) => amount.units
+    :refund(amount) => -amount.units
+    :nothing_due => 0
+  }
 }
 
 test "every remaining letter is in exactly one tray, which serves it" (seed: u64) {
@@ -134,15 +142,30 @@ test "letters never move up past an area where they could have made a tray" (see
 test "the balance or refund is the change in postage" (seed: u64) {
   case = random_case(seed)
   amendment = amend(Tariff(case.terms), case.trays, case.changes)
-  owed = match amendment.settlement {
-    :balance_due(amount) => amount.units
-    :refund(amount) => -amount.units
-    :nothing_due => 0
-  }
-
   expect amendment.paid.postage.units == cents_for(case.terms, case.trays)
   expect amendment.amended.postage.units == cents_for(case.terms, amendment.trays)
-  expect amendment.paid.postage.units + owed == amendment.amended.postage.units
+  expect amendment.paid.postage.units + cents_owed(amendment) == amendment.amended.postage.units
+}
+
+test "a fee adds its share of the withdrawn postage to what's owed, and alters nothing else" (
+  seed: u64,
+) {
+  var rng = random.new(seed)
+  percent = Percent(Hundredths.units(rng.below(10_001)))
+  case = random_case(seed)
+  var withdrawn: Money = 0
+  for tray in case.trays {
+    for letter in tray.letters.filter(letter => changed(case, letter) is none) {
+      withdrawn += rate_for(case.terms, tray.area, letter.weight).price
+    }
+  }
+
+  free = amend(Tariff(case.terms), case.trays, case.changes)
+  tariff = Tariff(Terms { ..case.terms, withdrawal_fee_percent: percent })
+  charged = amend(tariff, case.trays, case.changes)
+  expect charged.withdrawal_fee.units == withdrawn.units.mul_div(percent.units, 1_000_000, :half_up)
+  expect cents_owed(charged) == cents_owed(free) + charged.withdrawal_fee.units
+  expect Amendment { ..charged, withdrawal_fee: 0, settlement: free.settlement } == free
 }
 
 test "an amended mailing is left alone when it's amended again with no changes" (seed: u64) {

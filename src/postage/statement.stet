@@ -1,6 +1,6 @@
 // The postage statement for a list of trays, and what's owed when one statement replaces another.
-import ./mailing { Tray, letter_count }
-import ./tariff { Money, Rate, Tariff }
+import ./mailing { Letter, Tray, letter_count }
+import ./tariff { Money, Price, Rate, Tariff, Weight }
 
 // Money that can change hands, unlike a price, which may have a fraction of a cent.
 pub type Payment = Decimal(2)
@@ -25,11 +25,15 @@ pub spec fn has_rates(tariff: Tariff, tray: Tray) -> Bool {
   every letter in tray.letters { tariff.rate_of(tray.area, letter.weight) is not none }
 }
 
-// This is only meaningful for a tray that `has_rates`.
+// This and the next are only meaningful for a tray that `has_rates`.
+pub spec fn price_in(tariff: Tariff, tray: Tray, letter: Letter) -> Int {
+  tariff.rate_of(tray.area, letter.weight)?.price.units else 0
+}
+
 pub spec fn tray_postage(tariff: Tariff, tray: Tray) -> Int {
   claim result >= 0
 
-  tray.letters.sum(letter => tariff.rate_of(tray.area, letter.weight)?.price.units else 0)
+  tray.letters.sum(letter => price_in(tariff, tray, letter))
 }
 
 pub spec fn total_postage(tariff: Tariff, trays: [Tray]) -> Int {
@@ -92,9 +96,7 @@ internal proof fn total_fits(tariff: Tariff, trays: [Tray], letters: Int) {
   }
 
   prove every tray in trays { tray_postage(tariff, tray) <= tray.letters.size * dearest } by {
-    prove every letter in tray.letters {
-      (tariff.rate_of(tray.area, letter.weight)?.price.units else 0) <= dearest
-    }
+    prove every letter in tray.letters { price_in(tariff, tray, letter) <= dearest }
   }
 
   prove total_postage(tariff, trays) <= letter_count(trays) * dearest
@@ -178,6 +180,12 @@ fn charge_tray(tariff: Tariff, tray: Tray, edit lines: List<Line>, edit total: M
       lines.push(Line { rate, letters: 1, amount: rate.price })
     }
   }
+}
+
+internal fn price_of(tariff: Tariff, area: Str, weight: Weight) -> Price {
+  proved require tariff.rate_of(area, weight) is not none
+
+  tariff.rate_of(area, weight)?.price else panic("a checked letter has a rate")
 }
 
 internal fn settle(paid: Payment, owed: Payment) -> Settlement {

@@ -12,6 +12,9 @@ pub type Weight = Mass where it > 0
 pub type Money = Decimal(4)
 pub type Price = Money where it >= 0
 
+pub type Hundredths = Decimal(2)
+pub type Percent = Hundredths where 0 <= it <= 100
+
 pub data Capacity { letters: Count, weight: Weight }
 
 pub data Level {
@@ -28,6 +31,7 @@ pub data Terms is Json {
   levels: List<Level>,
   areas: List<Area>,
   code_characters: Text = "0123456789",  // A ? in an area's code stands for any one of these.
+  withdrawal_fee_percent: Percent = 0,   // The share of withdrawn postage that isn't refunded.
 }
 
 // What a letter pays in a tray of this level, if it weighs no more than `up_to`.
@@ -62,6 +66,7 @@ pub type Tariff {
   pub readonly weight_steps: List<Weight>,
   pub readonly levels: List<Level>,
   pub readonly hierarchy: Hierarchy,
+  pub readonly withdrawal_fee_percent: Percent,
 }
   claim every at in 1..@weight_steps.size { @weight_steps[at - 1] < @weight_steps[at] }
   claim @levels.all_distinct(level => level.name)
@@ -100,6 +105,7 @@ pub fn Tariff.new(terms: Terms) -> Tariff {
       and result.page_weight == terms.page_weight
       and result.weight_steps == terms.weight_steps
       and result.levels == terms.levels
+      and result.withdrawal_fee_percent == terms.withdrawal_fee_percent
       and result.hierarchy.listed == terms.areas
       and every c: u8 {
         result.hierarchy.code_characters.has(c) == terms.code_characters.bytes.has(c)
@@ -141,6 +147,7 @@ pub fn Tariff.new(terms: Terms) -> Tariff {
     weight_steps: steps,
     levels: terms.levels,
     hierarchy: Hierarchy(terms.areas, ascii_set_where(c => characters.has(c))),
+    withdrawal_fee_percent: terms.withdrawal_fee_percent,
   }
 }
 
