@@ -17,7 +17,7 @@ fn is_accepted(case: Case) -> Bool {
 }
 
 // Makes the changes one at a time, and returns none if the letter is withdrawn.
-fn changed(case: Case, original: Letter) -> Letter? {
+pub fn changed(case: Case, original: Letter) -> Letter? {
   var letter = copy original
   for change in case.changes.filter(change => change.letter == original.id) {
     match change.action {
@@ -30,7 +30,7 @@ fn changed(case: Case, original: Letter) -> Letter? {
   letter
 }
 
-fn holder(trays: [Tray], letter: Letter) -> Tray {
+pub fn holder(trays: [Tray], letter: Letter) -> Tray {
   trays.first_where(tray => tray.letters.has(letter)) else panic("a letter is lost")
 }
 

@@ -1,0 +1,76 @@
+import ./generated { Case, crowded_case, random_case }
+import ./plain { areas_serving, rate_for }
+import ./repricing { Cause }
+import ./rules { changed, holder }
+import ./samples { add_pages, readdress, small_tariff, small_terms, tray, withdraw }
+import ./tariff { Money, Price }
+
+fn account_for(tariff: Tariff, trays: [Tray], changes: [Change]) -> Account {
+  amend_with_account(tariff, trays, changes).1
+}
+
+fn brief_rows(account: Account) -> List<Text> {
+  account.rows.map(row => "{row.letter} {row.cause.name} {row.amount()}")
+}
+
+test "pages are priced under the label that was paid, even if it no longer serves the letter" {
+  changes = [readdress("A1", "99999"), add_pages("A1", 3)]
+  expect brief_rows(account_for(small_tariff(), [tray("A", "20001", 5, "20001")], changes))
+    == ["A1 pages 0.2000", "A1 address 0.3000"]
+}
+
+test "a new address isn't the cause if the label that was paid still serves it" {
+  changes = [withdraw("A4"), readdress("A1", "99999"), readdress("A1", "20002")]
+  expect brief_rows(account_for(small_tariff(), [tray("A", "200", 4, "20001")], changes))
+    == ["A1 repacking 0.2450", "A2 repacking 0.2450", "A3 repacking 0.2450", "A4 withdrawn -0.4550"]
+}
+
+test "pages may lower a price, and a free letter's withdrawal has no row" {
+  var terms = small_terms()
+  terms.levels[2].prices = [0.7, 0, 1.1]
+  trays = [tray("A", "mixed", 1, "20001"), tray("B", "mixed", 1, "20001", weight: 40)]
+  expect brief_rows(account_for(Tariff(terms), trays, [add_pages("A1", 3), withdraw("B1")]))
+    == ["A1 pages -0.7000"]
+}
+
+// Works out a paid tray's rows with none of the library's own lookups.
+fn plain_rows(case: Case, before: Tray, repacked: [Tray]) -> List<Row> {
+  var rows = List<Row>()
+  for original in before.letters {
+    paid = rate_for(case.terms, before.area, original.weight).price
+    row = Row {
+      letter: original.id,
+      tray: before.id,
+      new_tray: none,
+      cause: :withdrawn,
+      old_price: paid,
+      new_price: 0,
+    }
+
+    letter = changed(case, original) else {
+      rows.push(row)
+      continue
+    }
+
+    after = holder(repacked, letter)
+    heavier = rate_for(case.terms, before.area, letter.weight).price
+    is_served = areas_serving(case.terms, letter.postal_code).has(before.area)
+    rows.push(Row { ..row, new_tray: after.id, cause: :pages, new_price: heavier })
+    rows.push(Row {
+      ..row,
+      new_tray: after.id,
+      cause: if is_served { :repacking } else { :address },
+      old_price: heavier,
+      new_price: rate_for(case.terms, after.area, letter.weight).price,
+    })
+  }
+
+  rows.filter(row => row.old_price != row.new_price)
+}
+
+test "the rows agree with a plain model, and the amendment is as it is without them" (seed: u64) {
+  case = each(random_case(seed), crowded_case(seed))
+  (amendment, account) = amend_with_account(Tariff(case.terms), case.trays, case.changes)
+  expect amendment == amend(Tariff(case.terms), case.trays, case.changes)
+  expect account.rows == case.trays.flat_map(before => plain_rows(case, before, amendment.trays))
+}
