@@ -74,3 +74,50 @@ test "the rows agree with a plain model, and the amendment is as it is without t
   expect amendment == amend(Tariff(case.terms), case.trays, case.changes)
   expect account.rows == case.trays.flat_map(before => plain_rows(case, before, amendment.trays))
 }
+
+test "the tables add up the rows, and with under a cent of rounding, the change in postage" (
+  seed: u64,
+) {
+  case = each(random_case(seed), crowded_case(seed))
+  (amendment, account) = amend_with_account(Tariff(case.terms), case.trays, case.changes)
+  expect account.by_cause.map(line => line.cause) == [:withdrawn, :pages, :address, :repacking]
+  for line in account.by_cause {
+    rows = account.rows.filter(row => row.cause == line.cause)
+    expect line.letters == rows.size and line.amount == rows.sum(row => row.amount())
+  }
+
+  expect account.by_cause.sum(line => line.amount) + account.rounding == account.total
+  expect account.total.units == (amendment.amended.postage - amendment.paid.postage).units * 100
+  expect account.rounding.abs() < 0.01
+
+  // Each tray's line goes in ahead of the first that has a lower amount.
+  var lines = List<TrayLine>()
+  for before in case.trays {
+    rows = account.rows.filter(row => row.tray == before.id and row.cause is :repacking)
+    if rows.is_empty() { continue }
+    amount = rows.sum(row => row.amount())
+    at = lines.find_where(line => line.amount < amount) else lines.size
+    lines.insert(at, TrayLine { tray: before.id, area: before.area, letters: rows.size, amount })
+  }
+
+  expect account.repacking_by_tray == lines
+}
+
+test "a tray whose repacking rows cancel out still has a line" {
+  var terms = small_terms(), uneven = tray("A", "20001", 4, "20001")
+  terms.levels[2].prices = [0.5, 0.4, 1.1]
+  uneven.letters[0].weight = 40
+  expect account_for(Tariff(terms), [uneven], [withdraw("A4")]).repacking_by_tray
+    == [TrayLine { tray: "A", area: "20001", letters: 3, amount: 0 }]
+}
+
+test "a line that can't be added up is refused, even if both statements can be" {
+  var terms = small_terms()
+  terms.levels[0].prices[1] = Money.units(Int.max_value())
+  trays = [tray("A", "20001", 4, "20001")]
+  one = [withdraw("A4"), add_pages("A1", 3)]
+  two = one[..] + [add_pages("A2", 3)]
+  expect account_for(Tariff(terms), trays, one).total == 0.7
+  expect amend(Tariff(terms), trays, two).settlement == :balance_due(0.9)
+  expect account_for(Tariff(terms), trays, two) fails PostageTooLarge {}
+}
