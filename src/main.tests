@@ -7,6 +7,7 @@ const tariff_json: Str = embed "../example/tariff.json"
 const trays_csv: Str = embed "../example/trays.csv"
 const changes_csv: Str = embed "../example/changes.csv"
 const example_report: Str = embed "../example/report.txt"
+const example_account: Str = embed "../example/account.csv"
 
 const inputs = "tariff.json trays.csv changes.csv"
 
@@ -181,6 +182,8 @@ test "whatever fails, the saved tray list is the old one or the new one" with sc
 // Checks that the file is refused, and that nothing is printed or saved. Returns the reason.
 fn refusal_of(file: Str) -> Text {
   result = run_command("{inputs} --save repacked.csv")
+  expect run_command("{inputs} --account account.csv") == result
+    and read_file("account.csv") is none
   expect result.exit_code == 1 and result.stdout == "" and read_file("repacked.csv") is none
   start = "amend-mailing: {file}: "
   expect result.stderr.starts_with(start)
@@ -346,5 +349,57 @@ test "a fee has to be a number from 0 to 100, with up to two decimal places" wit
   with_example(() => {
     write_fee(percent)
     expect refusal_of("tariff.json").contains("withdrawal_fee_percent")
+  })
+}
+
+test "the example's account is written" with scenarios {
+  with_example(() => {
+    expect run_command("{inputs} --account account.csv").exit_code == 0
+    expect read_file("account.csv") == example_account
+  })
+}
+
+test "the account never replaces an input" with scenarios {
+  (file, text) =
+    each(("tariff.json", tariff_json), ("trays.csv", trays_csv), ("changes.csv", changes_csv))
+  with_example(() => {
+    result = run_command("{inputs} --save out.csv --account ./{file}")
+    expect result.exit_code == 2 and result.stderr.contains("--account is one of the inputs")
+    expect result.stdout == "" and read_file(file) == text and read_file("out.csv") is none
+  })
+}
+
+test "the account and the saved list can't be one file, even one that doesn't exist yet"
+    with scenarios {
+  earlier: Text? = each(none, "an earlier list")
+  with_example(() => {
+    if earlier is some(text) { write_file("out.csv", text) }
+    result = run_command("{inputs} --save out.csv --account ./out.csv")
+    expect result.exit_code == 2 and result.stderr.contains("--account is the same file as --save")
+    expect result.stdout == "" and read_file("out.csv") == earlier
+  })
+}
+
+test "a refused change writes no account" with scenarios {
+  with_example(() => {
+    write_file("changes.csv", "letter,change,detail\nL99,withdraw,\n")
+    expect run_command("{inputs} --account account.csv")
+      == error_result(1, "letter L99 isn't in any tray")
+    expect read_file("account.csv") is none
+  })
+}
+
+test "if the account can't be written, there's no report or saved list, and it exits with 3"
+    with scenarios {
+  with_example(() => {
+    result = run_command("{inputs} --account missing/account.csv{each("", " --save out.csv")}")
+    expect result.exit_code == 3 and result.stdout == "" and read_file("out.csv") is none
+  })
+}
+
+test "whatever fails, the account is the old one or the new one" with scenarios {
+  with_example(() => {
+    write_file("account.csv", "an earlier account")
+    check_all_or_nothing("{inputs} --account account.csv")
   })
 }

@@ -1,7 +1,8 @@
-// Reads the tray list and the changes from CSV, and writes a tray list in the same form.
+// Reads the tray list and the changes from CSV, and writes a tray list or an account as CSV.
 import csv
 import ./postage/changes { Action, Change }
 import ./postage/mailing { Letter, Tray }
+import ./postage/repricing
 import ./postage/tariff { Count, Weight }
 import ./printable { Printable }
 
@@ -74,6 +75,24 @@ pub fn write_trays(trays: [Tray]) -> Text {
       weight = letter.weight.text().without_trailing_zeros()
       writer.write_row([tray.id, tray.area, letter.id, letter.postal_code, weight])
     }
+  }
+
+  writer.take_text()
+}
+
+pub fn write_account(rows: [repricing.Row]) -> Text {
+  var writer = csv.Writer.for_programs(',', line_ending: :lf)
+  writer.write_row(["letter", "tray", "new_tray", "cause", "old_price", "new_price", "amount"])
+  for row in rows {
+    writer.write_row([
+      row.letter,
+      row.tray,
+      row.new_tray else "",
+      row.cause.name,
+      row.old_price.text(),
+      row.new_price.text(),
+      row.amount().text(),
+    ])
   }
 
   writer.take_text()

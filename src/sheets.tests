@@ -76,3 +76,20 @@ test "a header may have spaces around its cells, as a row may" {
   expect read_trays(" tray , area , letter , postal_code , weight \nA, 200, A1, 20001, 20\n")
     == [tray("A", "200", 1, "20001")]
 }
+
+test "an account's ids are written as the tray list's are" {
+  (id, cell) =
+    each((Name("Lee, Ann"), `"Lee, Ann"`), (Name(`A"1`), `"A""1"`), (Name("=1+1"), "=1+1"))
+  letters: List<Letter> = [Letter { id, postal_code: "20001", weight: 20 }]
+  row = repricing.Row {
+    letter: id,
+    tray: id,
+    new_tray: id,
+    cause: :pages,
+    old_price: 1234.5,
+    new_price: 0,
+  }
+
+  expect write_trays([Tray { id, area: "200", letters }]).lines()[1] == "{cell},200,{cell},20001,20"
+  expect write_account([row]).lines()[1] == "{cell},{cell},{cell},pages,1234.5000,0.0000,-1234.5000"
+}
