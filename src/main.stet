@@ -94,7 +94,7 @@ fn write_results(options: Options, amendment: Amendment, account: Account?) {
   }
 
   if options.save is some(out) { io.save(out.path(), sheets.write_trays(amendment.trays)) }
-  io.write_stdout(report(amendment))
+  io.write_stdout(report(amendment, account))
 }
 
 fn main() -> u8 {

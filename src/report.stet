@@ -1,16 +1,24 @@
 // Writes an amendment for people to read.
 import printf
 import unicode
+import ./postage/account { Account, TrayLine }
 import ./postage/amendment { Amendment }
 import ./postage/instructions { Instruction }
 import ./postage/statement { Settlement, Statement }
 
-pub fn report(amendment: Amendment) -> Text {
-  [
+pub fn report(amendment: Amendment, account: Account? = none) -> Text {
+  var sections: List<Text> = [
     "Repacking instructions\n{instruction_list(amendment.instructions)}",
     "Amended postage statement\n{statement_table(amendment.amended)}",
-    summary(amendment),
-  ].join("\n")
+  ]
+
+  if account is some(figures) {
+    sections.push("Why the postage changed\n{cause_table(figures)}")
+    sections.push("Repacking by tray\n{tray_table(figures.repacking_by_tray)}")
+  }
+
+  sections.push(summary(amendment))
+  sections.join("\n")
 }
 
 fn instruction_list(steps: [Instruction]) -> Text {
@@ -68,6 +76,28 @@ fn statement_table(statement: Statement) -> Text {
   letters = statement.lines.sum(line => line.letters)
   rows.push(["Total", "", letters.with_commas(), "", statement.total.text().with_commas()])
   unicode.format_table(rows, [:left, :right, :right, :right, :right])
+}
+
+fn cause_table(account: Account) -> Text {
+  var rows: List<List<Text>> = [["Cause", "Letters", "Amount"]]
+  for line in account.by_cause {
+    rows.push([line.cause.name, line.letters.with_commas(), line.amount.text().with_commas()])
+  }
+
+  rows.push(["rounding", "", account.rounding.text()])
+  rows.push(["Total", "", account.total.text().with_commas()])
+  unicode.format_table(rows, [:left, :right, :right])
+}
+
+fn tray_table(lines: [TrayLine]) -> Text {
+  if lines.is_empty() { return "Repacking changed no price.\n" }
+
+  var rows: List<List<Text>> = [["Tray", "Label", "Letters", "Amount"]]
+  for line in lines {
+    rows.push([line.tray, line.area, line.letters.with_commas(), line.amount.text().with_commas()])
+  }
+
+  unicode.format_table(rows, [:left, :left, :right, :right])
 }
 
 fn summary(amendment: Amendment) -> Text {
