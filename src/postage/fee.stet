@@ -1,16 +1,25 @@
 // The share of withdrawn postage that the post office keeps.
 import ./changes { Change, is_withdrawn, withdrawn_ids }
 import ./mailing { Tray }
-import ./statement { Payment, has_rates, price_in, price_of, total_postage }
+import ./statement { Payment, has_rates, price_in, price_of, total_postage, tray_postage }
 import ./tariff { Money, Percent, Tariff }
 
-// What was paid for the letters that the changes withdraw.
-pub spec fn withdrawn_postage(tariff: Tariff, trays: [Tray], changes: [Change]) -> Int {
-  trays.sum(tray => tray.letters.sum(letter => if is_withdrawn(changes, letter.id) {
+pub spec fn withdrawn_from(tariff: Tariff, tray: Tray, changes: [Change]) -> Int {
+  claim 0 <= result <= tray_postage(tariff, tray)
+
+  tray.letters.sum(letter => if is_withdrawn(changes, letter.id) {
     price_in(tariff, tray, letter)
   } else {
     0
-  }))
+  })
+}
+
+// What was paid for the letters that the changes withdraw.
+pub spec fn withdrawn_postage(tariff: Tariff, trays: [Tray], changes: [Change]) -> Int {
+  claim 0 <= result <= total_postage(tariff, trays)
+  claim result == 0 or any change in changes { change.action is :withdraw }
+
+  trays.sum(tray => withdrawn_from(tariff, tray, changes))
 }
 
 // The fee is the tariff's share of that, rounded once, with halves up. Both amounts here are in
@@ -31,7 +40,11 @@ internal fn fee_for(tariff: Tariff, trays: [Tray], changes: [Change]) -> Payment
 
   withdrawn = withdrawn_ids(changes)
   var paid: Money = 0
-  for tray in trays {
+  for done, tray in trays {
+    invariant paid.units == withdrawn_postage(tariff, trays[..done], changes)
+
+    prove paid.units + withdrawn_from(tariff, tray, changes)
+      <= withdrawn_postage(tariff, trays, changes)
     for letter in tray.letters {
       if withdrawn.has(letter.id) { paid += price_of(tariff, tray.area, letter.weight) }
     }
