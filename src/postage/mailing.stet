@@ -104,8 +104,17 @@ internal spec fn are_places(places: Map<Str, Place>, trays: [Tray]) -> Bool {
   }
 }
 
+internal spec fn has_only_places(places: Map<Str, Place>, trays: [Tray]) -> Bool {
+  every id, place in places {
+    0 <= place.tray < trays.size
+      and 0 <= place.letter < trays[place.tray].letters.size
+      and trays[place.tray].letters[place.letter].id == id
+  }
+}
+
 internal fn places_in(trays: [Tray]) -> Map<Str, Place> {
   claim if are_listed_once(trays) { are_places(result, trays) }
+  claim has_only_places(result, trays)
   claim never panics
 
   var places = Map<Str, Place>()

@@ -11,7 +11,12 @@ import ../mailing {
 import ../repack { can_be_repacked }
 import ../statement { total_fits, total_postage }
 
-spec fn is_editing(tariff: Tariff, trays: [Tray], changes: [Change], edited: [Tray]) -> Bool {
+internal spec fn is_editing(
+  tariff: Tariff,
+  trays: [Tray],
+  changes: [Change],
+  edited: [Tray],
+) -> Bool {
   edited.size == trays.size
     and every at, tray in trays { is_edited(tariff, changes, tray, edited[at]) }
 }
