@@ -49,7 +49,6 @@ proof fn edits_keep_sum(
   edits_keep_sum(tariff, trays[..last], changes, edited[..last], f)
   kept = trays[last].letters.filter(letter => not is_withdrawn(changes, letter.id))
   prove edited[last].letters.sum(letter => f(letter.id)) == kept.sum(letter => f(letter.id))
-  prove kept.sum(letter => f(letter.id)) == trays[last].letters.sum(letter => f(letter.id))
 }
 
 proof fn reaches_every_letter(
