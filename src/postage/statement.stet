@@ -162,6 +162,8 @@ fn charge_tray(tariff: Tariff, tray: Tray, edit lines: List<Line>, edit total: M
 
   for done, letter in tray.letters {
     invariant total >= 0 and adds_up(lines, total) and have_levels(tariff, lines)
+    invariant total.units
+      == (old total).units + tray.letters[..done].sum(charged => price_in(tariff, tray, charged))
     invariant lines.sum(line => line.letters) == (old lines).sum(line => line.letters) + done
     invariant every other: Rate {
       letters_charged(lines, other)
