@@ -3,7 +3,7 @@
 A library that recalculates prepaid bulk postage when letters are withdrawn, readdressed or given
 extra pages, and a small command that drives it. It merges trays that fall below their discount
 minimums into broader ones, and returns repacking instructions, an amended postage statement and the
-balance or refund.
+balance or refund. It can also account for every cent of that, by letter, cause and tray.
 
 ## The command
 
@@ -11,8 +11,11 @@ balance or refund.
     tmp/main example/tariff.json example/trays.csv example/changes.csv --save tmp/repacked.csv
 
 That prints [example/report.txt](example/report.txt). `--save` is optional, and writes the repacked
-tray list, which is the one to use for any later changes. The command exits with 1 if the input is
-refused, 2 for a wrong argument or a file that can't be read, and 3 if the results can't be written.
+tray list, which is the one to use for any later changes. `--account FILE` is optional too, and
+writes [the account](#the-account). Neither may name an input, or the same file as the other.
+
+The command exits with 1 if the input is refused, 2 for a wrong argument or a file that can't be
+read, and 3 if the results can't be written.
 A million letters take about 2 seconds, or about 5 if every one changes.
 
 The files have no totals and no record of earlier changes, so the command has two limits:
@@ -35,6 +38,10 @@ decimal places, in any one unit, and prices have up to four.
 | `levels` | Each sort level's `name`, the `minimum` number of letters in a tray, and its `prices`, one for each weight step |
 | `areas` | Each area's `name`, `level`, `parent` and postal `codes` |
 | `code_characters` | Optional. A text with the characters that a `?` stands for, in place of the digits |
+| `withdrawal_fee_percent` | Optional, and 0 if it's left out. The share of the withdrawn letters' postage that the post office keeps, from 0 to 100, with up to two decimal places |
+
+The fee counts in the balance or refund, and can turn a refund into a balance due. Unless it comes
+to 0.00, the report shows it below the amended postage.
 
 A code may end in `?`s. Each stands for one digit, or if the tariff has `code_characters`, for any
 one of just those. Case matters there, a space may be among them, and repeats are harmless. The
@@ -54,6 +61,27 @@ the tray's label.
     L02,withdraw,
     L07,readdress,02134
     L10,add_pages,1
+
+## The account
+
+`--account` writes a row for each change in a letter's price, as in
+[example/account.csv](example/account.csv). `tray` is the one that the letter was paid in, `new_tray`
+is where it ends up, and `amount` is the new price less the old. Any cause may lower a price.
+
+| Cause | The price goes |
+|-|-|
+| `withdrawn` | From what was paid to 0. It's the letter's only row, and has no `new_tray` |
+| `pages` | From what was paid to the price of its new weight, under the label that it was paid under |
+| `address` | From that to its amended price, if that label doesn't serve its last address |
+| `repacking` | The same, if that label does serve it, even if no change names the letter |
+
+A row whose two prices are equal is left out. Rows go by tray, as first listed, and then by letter,
+with a letter's `pages` row first.
+
+The report then has two more tables. "Why the postage changed" adds up each cause. With the
+`rounding` of the two statements, they come to the amended postage less what was paid. "Repacking by
+tray" adds up each paid tray's `repacking` rows, with the highest amount first, and ties as the trays
+were listed. The fee isn't postage, so it's in neither the account nor these tables.
 
 ## The library
 
@@ -77,17 +105,22 @@ pub fn pull_letter(tariff_json: Str, trays: [Tray]) -> Text {
 }
 ```
 
-`Terms` has the tariff's fields, and may leave out `code_characters` too. An `Amendment` also has the
-`instructions`, the repacked `trays`, and the `paid` and `amended` statements. [NOTES.md](NOTES.md)
-says how trays are repacked. That favors narrow areas and few moves, but doesn't search for the
-cheapest possible sort.
+`Terms` has the tariff's fields, and may leave out the optional ones too. An `Amendment` also has the
+`instructions`, the repacked `trays`, the `paid` and `amended` statements, and the `withdrawal_fee`.
+[NOTES.md](NOTES.md) says how trays are repacked. That favors narrow areas and few moves, but doesn't
+search for the cheapest possible sort.
+
+`amend_with_account`, in ./postage/account, takes the same arguments, and returns the `Amendment` and
+its `Account`. That has the `rows`, the first table's `by_cause`, `rounding` and `total`, and the
+second's `repacking_by_tray`.
 
 ## What's proved, checked and tested
 
 The proofs cover the library, from the `Terms`, trays and changes that it's given to the `Amendment`
-that it returns. They rely on the claims of Stet's standard library, a few of which are assumed,
-and on memory not running out.
-The main claims are on `amend`, in [src/postage/amendment.stet](src/postage/amendment.stet).
+and `Account` that it returns. They rely on the claims of Stet's standard library, a few of which are
+assumed, and on memory not running out.
+The main claims are on `amend`, in [src/postage/amendment.stet](src/postage/amendment.stet), and on
+`amend_with_account`, in [src/postage/account.stet](src/postage/account.stet).
 
 **Proved of every call:**
 - A tariff is accepted if its weight steps rise, each level has a price for each step, its codes are
@@ -97,7 +130,8 @@ The main claims are on `amend`, in [src/postage/amendment.stet](src/postage/amen
 - Trays that meet the postal rules, with changes that can be made, get an amendment, as long as all
   the letters would cost under 900 trillion at the tariff's highest price. Trays that break a rule
   and changes that can't be made are refused.
-- Making a tariff and amending a mailing always end, and never panic.
+- Within the same limit, they get an account if it's asked for.
+- Making a tariff, amending a mailing and accounting for it always end, and never panic.
 
 **Proved of the lookups,** against the terms as they were given:
 - An address belongs to the area that matches it with the fewest `?`s, and is served by just that
@@ -115,10 +149,19 @@ The main claims are on `amend`, in [src/postage/amendment.stet](src/postage/amen
   letters is still in a tray with that label, and so has the same price.
 - In both statements, every letter has a rate, and is counted once, on the one line for its level
   and weight step. The lines add up to the total, which is rounded to the nearest cent.
-- What was paid, plus the balance or less the refund, is the amended postage.
+- The fee is the tariff's share of what was paid for the withdrawn letters, rounded once, with halves
+  up. It's never more than the postage that was paid, and it's 0 if nothing is withdrawn.
+- What was paid, plus the balance or less the refund, is the amended postage plus the fee.
 - Following the `instructions` in order withdraws and changes the right letters, leaves each other
   letter in its repacked tray, and leaves just those trays in use, with their labels. No step looks
   for a letter in the wrong tray, or removes a tray that still holds one.
+
+**Proved of every account:**
+- The amendment is the same as it would be without the account.
+- Each letter's rows add up to its amended price, or 0 if it's withdrawn, less its price paid.
+- Each cause has one line, with the count and sum of its rows. With the rounding, which is less than
+  a cent either way, those lines come to the amended postage less what was paid.
+- The trays' lines add up to the `repacking` line.
 
 **Proved of every top-up:** it borrows no more than half of the tray's minimum, rounded down, from
 the trays that already meet theirs.
@@ -139,6 +182,11 @@ build whose proofs weren't run, where a wrong answer would panic.
 - That a tray borrows nothing if displaced letters would do, and that it does borrow when a loan
   within the limit would keep its discount. That's tried at minimums of up to 1,001, on an area with
   one undersized tray, whose letters all weigh the same.
-- The time that a repacking takes.
+- Each row's cause, trays and two prices, each tray's own line, the order of both, and that a row
+  with equal prices is left out. They're compared with a plain model, on random mailings and on one
+  of a million letters.
+- That a fee alters no instruction, tray, statement or row, and that it's 0 when it's left out.
+- That an output never replaces an input or the other output.
+- The time that a repacking or an account takes.
 - That each other kind of bad tariff is refused, the reason that a refusal gives, and the order of a
   statement's lines.
