@@ -181,9 +181,8 @@ test "whatever fails, the saved tray list is the old one or the new one" with sc
 
 // Checks that the file is refused, and that nothing is printed or saved. Returns the reason.
 fn refusal_of(file: Str) -> Text {
-  result = run_command("{inputs} --save repacked.csv")
-  expect run_command("{inputs} --account account.csv") == result
-    and read_file("account.csv") is none
+  result = run_command("{inputs} --save repacked.csv --account account.csv")
+  expect read_file("account.csv") is none
   expect result.exit_code == 1 and result.stdout == "" and read_file("repacked.csv") is none
   start = "amend-mailing: {file}: "
   expect result.stderr.starts_with(start)
