@@ -1,8 +1,11 @@
 # Notes
 
 ## Open questions about the spec
-- When repacking changed no price, does the heading "Repacking by tray" stay? For now it does, with
-  "Repacking changed no price." below it, just as "There is nothing to do." has its heading.
+- With `--paid` and `--account`, should "Why the postage changed" get a line for the receipt? The
+  amount is meant to replace what was paid throughout the report, but in that table's total, the
+  difference could only go into `rounding`, against rule 14. So for now the table goes by the tray
+  list. With `--paid 8.50`, the example's total stays 0.3600, 0.16 is due, and the report's last
+  sentence gives the other 0.20.
 
 ## Rules that must always hold
 1. Every letter that wasn't withdrawn is in exactly one tray, with its changes made, and no other
@@ -13,7 +16,8 @@
 5. A tray that neither loses, gains nor changes a letter keeps its label and its rates. If no
    change touches a tray, its letters keep their prices, even those that it lends to another.
 6. The statement charges each letter once, on the line for its tray's level and its weight step, and
-   what was paid plus the balance, or less the refund, is the amended postage plus the fee.
+   what was paid plus the balance, or less the refund, is the amended postage plus the fee. What was
+   paid is the amount on the receipt, if that's given, and otherwise the tray list's postage.
 7. Staff who follow the instructions end up with the trays that the statement describes.
 8. A valid mailing with valid changes gets an answer, unless its postage is too large to add up.
 9. Letters don't move up from an area if one of its trays has room for them, or if enough of them to
@@ -28,6 +32,7 @@
 14. Each letter's rows in the account add up to its amended price, or 0 if it's withdrawn, less its
     price paid. So the account's rounding is less than a cent, either way.
 15. Neither the account nor the withdrawal fee alters the instructions, trays or statements.
+16. The amount on the receipt never alters the instructions, trays or statements.
 
 ## Other rules that a user would notice
 Trays:
@@ -58,15 +63,16 @@ Repacking:
 
 Money and files:
 - The withdrawal fee is the tariff's share of what was paid for the withdrawn letters, rounded once,
-  to the cent, with halves up. No other saving bears a fee.
+  to the cent, with halves up. No other saving bears a fee. It goes by those letters' prices, even
+  if the receipt shows less than the fee.
 - Like a price or a weight, the fee's percent may be written in quotes.
 - The fee isn't postage. It's in neither statement nor the account, and a later amendment neither
   refunds it nor charges it again.
-- What was paid is worked out from the tray list and the rates, so the rates have to be the ones
-  that it was paid at.
-- Each statement's total is rounded once, to the cent, with halves up. The balance or refund is the
-  difference between the rounded totals, with the fee added, so the postage of several amendments in
-  a row doesn't drift.
+- The tray list's postage and each letter's price paid are worked out from the rates, so those have
+  to be the ones that it was paid at.
+- Each statement's total is rounded once, to the cent, with halves up. Without `--paid`, the balance
+  or refund is the difference between the rounded totals, with the fee added, so the postage of
+  several amendments in a row doesn't drift.
 - Ids, names and postal codes are compared exactly, apart from spaces around a CSV cell. Postal codes
   are ASCII, and 20001-1234 is served only if an area lists a code of that length.
 - An instruction puts quotes around a name that has a space, a comma or a quote in it, and doubles
@@ -77,4 +83,5 @@ Money and files:
 - The account is written first, then the saved list, then the report. A failure stops the rest, and
   leaves what was already written.
 - The account's tables in the report put commas in large numbers, as the statement does.
+- The heading "Repacking by tray" stays when repacking changed no price.
 - An account is refused if a line of its tables is too large to add up, at over 900 trillion.
