@@ -1,4 +1,5 @@
-// Accounts for the difference between the postage that was paid and the amended postage.
+// Accounts for the difference between the tray list's postage and the amended postage. A receipt
+// has no part in that, since no letter's price would explain why it differs.
 part proofs/account
 
 import ./amendment { Amendment, amend }
@@ -6,7 +7,7 @@ import ./areas { Name }
 import ./changes { Change, apply_changes, can_be_made }
 import ./mailing { Place, Tray, is_mailable, letter_count, places_in }
 import ./repricing { Cause, Row, amount_for, amount_with, postage_for, rows_of_tray, rows_with }
-import ./statement { PostageTooLarge, Statement, can_total, is_statement_of, price_in }
+import ./statement { PostageTooLarge, Receipt, Statement, can_total, is_statement_of, price_in }
 import ./tariff { Money, Tariff }
 
 // How many rows have a cause, and what they come to.
@@ -19,7 +20,7 @@ pub data Account {
   rows: List<Row>,  // In the order of the paid trays and their letters, with `pages` first.
   by_cause: List<CauseLine>,  // One for each cause, even if it has no rows.
   rounding: Money,  // What rounding the two statements adds.
-  total: Money,  // The amended postage, less what was paid.
+  total: Money,  // The amended postage, less the tray list's.
   repacking_by_tray: List<TrayLine>,  // The highest amount first, and ties in the trays' order.
 }
 
@@ -50,6 +51,7 @@ pub fn amend_with_account(
   tariff: Tariff,
   trays: [Tray],
   changes: [Change],
+  receipt: Receipt? = none,
 ) -> (Amendment, Account) {
   claim if is_mailable(tariff, trays)
       and can_be_made(tariff, trays, changes)
@@ -60,7 +62,7 @@ pub fn amend_with_account(
   claim never panics
   claim terminates
   claim if succeeds {
-    amend(tariff, trays, changes) returns alone and alone == result.0
+    amend(tariff, trays, changes, receipt) returns alone and alone == result.0
   }
 
   claim if succeeds { is_balanced(result.1, result.0) }
@@ -73,7 +75,7 @@ pub fn amend_with_account(
     }
   }
 
-  amendment = amend(tariff, trays, changes)
+  amendment = amend(tariff, trays, changes, receipt)
   places = places_in(amendment.trays)
   proof distinct_ids_are_listed_once(amendment.trays)
   prove reach_all(places, tariff, trays, amendment.trays) by {

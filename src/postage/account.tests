@@ -106,6 +106,14 @@ test "the tables add up the rows, and with under a cent of rounding, the change 
   expect account.repacking_by_tray == lines
 }
 
+test "a receipt counts in the amendment, and not in its account" (seed: u64, receipt: Receipt) {
+  case = random_case(seed)
+  tariff = Tariff(case.terms)
+  (amendment, account) = amend_with_account(tariff, case.trays, case.changes, receipt)
+  expect amendment == amend(tariff, case.trays, case.changes, receipt)
+  expect account == account_for(tariff, case.trays, case.changes)
+}
+
 test "a tray whose repacking rows cancel out still has a line" {
   var terms = small_terms(), uneven = tray("A", "20001", 4, "20001")
   terms.levels[2].prices = [0.5, 0.4, 1.1]

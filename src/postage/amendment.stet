@@ -13,16 +13,18 @@ import ./mailing {
 }
 import ./repack { repack }
 import ./statement {
-  Payment, Settlement, Statement, can_total, is_statement_of, settle, settles, statement_of,
+  Payment, Receipt, Settlement, Statement, can_total, is_statement_of, settle, settles,
+  statement_of,
 }
 import ./tariff { Tariff }
 
 pub data Amendment {
   instructions: List<Instruction>,
   trays: List<Tray>,  // The repacked mailing, which can be amended again.
-  paid: Statement,
+  paid: Statement,    // The tray list's postage, whatever the receipt says.
   amended: Statement,
   withdrawal_fee: Payment,  // It counts in the settlement, but isn't postage.
+  already_paid: Payment,    // The receipt's amount, or without one, the tray list's postage.
   settlement: Settlement,
 }
 
@@ -55,7 +57,12 @@ spec fn is_repacking(tariff: Tariff, original: [Tray], edited: [Tray], repacked:
 }
 
 // Fails if the trays already break a postal rule, or if any of the changes can't be made.
-pub fn amend(tariff: Tariff, trays: [Tray], changes: [Change]) -> Amendment {
+pub fn amend(
+  tariff: Tariff,
+  trays: [Tray],
+  changes: [Change],
+  receipt: Receipt? = none,
+) -> Amendment {
   spec is_valid = is_mailable(tariff, trays) and can_be_made(tariff, trays, changes)
 
   claim if succeeds { is_valid }
@@ -81,14 +88,15 @@ pub fn amend(tariff: Tariff, trays: [Tray], changes: [Change]) -> Amendment {
     is_statement_of(result.paid, tariff, trays)
       and is_statement_of(result.amended, tariff, result.trays)
       and is_fee_for(result.withdrawal_fee, tariff, trays, changes)
+      and result.already_paid == (receipt else result.paid.postage)
       and settles(
         result.settlement,
-        result.paid.postage,
+        result.already_paid,
         result.amended.postage + result.withdrawal_fee,
       )
   }
 
-  // The post office never keeps more than it was paid, and keeps nothing unless a letter is
+  // The fee is never more than the tray list's postage, and is nothing unless a letter is
   // withdrawn.
   claim if succeeds {
     0 <= result.withdrawal_fee <= result.paid.postage
@@ -111,8 +119,17 @@ pub fn amend(tariff: Tariff, trays: [Tray], changes: [Change]) -> Amendment {
   paid = statement_of(tariff, trays)
   amended = statement_of(tariff, repacked)
   withdrawal_fee = fee_for(tariff, trays, changes)
-  settlement = settle(paid.postage, amended.postage + withdrawal_fee)
-  Amendment { instructions, trays: repacked, paid, amended, withdrawal_fee, settlement }
+  already_paid = receipt else paid.postage
+  settlement = settle(already_paid, amended.postage + withdrawal_fee)
+  Amendment {
+    instructions,
+    trays: repacked,
+    paid,
+    amended,
+    withdrawal_fee,
+    already_paid,
+    settlement,
+  }
 }
 
 fn instructions_for(

@@ -26,6 +26,15 @@ test "extra pages cost more only if they cross a weight step" {
   expect settlement([tray("A", "20001", 4, "20001")], [add_pages("A1", 3)]) == :balance_due(0.2)
 }
 
+test "the balance or refund is reckoned from the receipt, if there is one" {
+  trays = [tray("A", "20001", 5, "20001")]
+  expect amend(small_tariff(), trays, [withdraw("A1")]).already_paid == 2
+  expect amend(small_tariff(), trays, [withdraw("A1")], 2.5).settlement == :refund(0.9)
+  expect amend(small_tariff(), trays, [withdraw("A1")], 1.6).settlement == :nothing_due
+  expect amend(small_tariff(), trays, [withdraw("A1")], 0).settlement == :balance_due(1.6)
+  expect amend(small_tariff(), [], [], 3).settlement == :refund(3)
+}
+
 test "a tray list that already claims an unearned discount is refused" {
   expect settlement([tray("A", "20001", 3, "20001")], []) fails MailingProblem.below_minimum(
     "A",

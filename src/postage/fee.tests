@@ -36,3 +36,9 @@ test "the largest postage can bear a fee" {
   amendment = amend(Tariff(terms), [tray("A", "mixed", 1, "20001")], [withdraw("A1")])
   expect amendment.withdrawal_fee == amendment.paid.postage and amendment.settlement == :nothing_due
 }
+
+test "the fee goes by the withdrawn letters' prices, even if the receipt shows less" {
+  tariff = Tariff(Terms { ..small_terms(), withdrawal_fee_percent: 50 })
+  amendment = amend(tariff, [tray("A", "mixed", 1, "20001")], [withdraw("A1")], receipt: 0)
+  expect amendment.withdrawal_fee == 0.35 and amendment.settlement == :balance_due(0.35)
+}

@@ -5,6 +5,7 @@ import ./generated { Case, crowded_case, mistyped, random_case }
 import ./mailing { Letter, Tray }
 import ./plain { areas_serving, level_for, rate_for }
 import ./samples { readdress }
+import ./statement { Receipt }
 import ./tariff { Hundredths, Money, Percent, Rate, Tariff, Terms }
 
 fn amended_trays(case: Case) -> List<Tray> {
@@ -166,6 +167,16 @@ test "a fee adds its share of the withdrawn postage to what's owed, and alters n
   expect charged.withdrawal_fee.units == withdrawn.units.mul_div(percent.units, 1_000_000, :half_up)
   expect cents_owed(charged) == cents_owed(free) + charged.withdrawal_fee.units
   expect Amendment { ..charged, withdrawal_fee: 0, settlement: free.settlement } == free
+}
+
+test "a receipt is what's settled against, and alters nothing else" (seed: u64, receipt: Receipt) {
+  case = random_case(seed)
+  tariff = Tariff(Terms { ..case.terms, withdrawal_fee_percent: 12.5 })
+  listed = amend(tariff, case.trays, case.changes)
+  given = amend(tariff, case.trays, case.changes, receipt)
+  expect receipt.units + cents_owed(given)
+    == cents_for(case.terms, given.trays) + listed.withdrawal_fee.units
+  expect given == Amendment { ..listed, already_paid: receipt, settlement: given.settlement }
 }
 
 test "an amended mailing is left alone when it's amended again with no changes" (seed: u64) {

@@ -5,6 +5,9 @@ import ./tariff { Money, Price, Rate, Tariff, Weight }
 // Money that can change hands, unlike a price, which may have a fraction of a cent.
 pub type Payment = Decimal(2)
 
+// What the post office's receipt says was paid for a mailing.
+pub type Receipt = Payment where 0 <= it < 1_000_000_000_000
+
 pub data Line { rate: Rate, letters: Int, amount: Money }
 
 pub data Statement {
