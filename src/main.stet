@@ -3,6 +3,7 @@ import cli
 import file_details
 import io
 import json
+import ./paid_amount { PaidAmount }
 import ./postage/account { Account, amend_with_account }
 import ./postage/amendment { Amendment, amend }
 import ./postage/tariff { Tariff, Terms }
@@ -18,6 +19,7 @@ data Options {
   changes: cli.File,   // the withdrawals, new addresses and extra pages, as CSV
   save: cli.File?,     // also write the repacked tray list to FILE
   account: cli.File?,  // also write each change of price to FILE, and report their causes
+  paid: PaidAmount?,   // settle against AMOUNT, from the receipt, and not the tray list's postage
 }
 
 Options is cli.Cli {
@@ -25,7 +27,8 @@ Options is cli.Cli {
   trays as "TRAYS",
   changes as "CHANGES",
   save as "--save FILE",
-  account as "--account FILE"
+  account as "--account FILE",
+  paid as "--paid AMOUNT"
 }
 
 // The input was read, but can't be used.
@@ -49,9 +52,10 @@ fn amend_files(options: Options) -> (Amendment, Account?) {
     fail Refused { message: "{options.changes}: {e}" }
   }
 
+  receipt = options.paid?.receipt
   {
-    if options.account is none { return (amend(tariff, trays, changes), none) }
-    (amendment, account) = amend_with_account(tariff, trays, changes)
+    if options.account is none { return (amend(tariff, trays, changes, receipt), none) }
+    (amendment, account) = amend_with_account(tariff, trays, changes, receipt)
     (amendment, some(account))
   } catch e {
     fail Refused { message: "{e}" }

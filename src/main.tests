@@ -512,3 +512,121 @@ test "whatever fails, the account is the old one or the new one" with scenarios 
     check_all_or_nothing("{inputs} --account account.csv")
   })
 }
+
+fn run_paid(amount: Str) -> CommandResult { run_command("{inputs} --paid {amount}") }
+
+// The example's instructions and amended statement, and then these lines.
+fn example_ending(lines: Str) -> CommandResult {
+  CommandResult { stdout: "{example_report.cut_text("Amended postage  ").0}{lines}\n" }
+}
+
+test "the balance or refund is reckoned from the receipt, and the difference is pointed out"
+    with scenarios {
+  (amount, shown, settlement, gap) = each(
+    ("8.50", "8.50", "Balance due      0.16", "0.20 less"),
+    ("9", "9.00", "Refund           0.34", "0.70 less"),
+    ("8.66", "8.66", "Nothing due      0.00", "0.36 less"),
+    ("0", "0.00", "Balance due      8.66", "8.30 more"),
+  )
+  with_example(() => {
+    expect run_paid(amount) == example_ending("""
+      Amended postage  8.66
+      Already paid     {shown}
+      {settlement}
+
+      The tray list comes to 8.30, which is {gap} than was paid.
+      """)
+  })
+}
+
+test "a receipt that agrees with the tray list, to the cent, leaves the report as it is"
+    with scenarios {
+  amount = each("8.3", "08.30")
+  with_example(() => {
+    expect run_paid(amount) == CommandResult { stdout: example_report }
+  })
+}
+
+test "a large receipt has commas" with scenarios {
+  with_example(() => {
+    expect run_paid("1234.5") == example_ending("""
+      Amended postage      8.66
+      Already paid     1,234.50
+      Refund           1,225.84
+
+      The tray list comes to 8.30, which is 1,226.20 less than was paid.
+      """)
+    expect run_paid("999999999999.99").stdout.contains("Refund           999,999,999,991.33\n")
+  })
+}
+
+test "so has a large tray list's postage" with scenarios {
+  with_example(() => {
+    write_file("tariff.json", tariff_json.replace("0.593", "593"))
+    expect run_paid("8.30").stdout
+      .ends_with("\n\nThe tray list comes to 8,302.00, which is 8,293.70 more than was paid.\n")
+  })
+}
+
+test "a receipt doesn't alter the fee" with scenarios {
+  with_example(() => {
+    write_fee("50")
+    rows = [1, 2, 3, 4, 9, 10, 11, 12, 13, 14].map(n => "L{n.zero_pad(2)},withdraw,\n")
+    write_file("changes.csv", "letter,change,detail\n{rows.join("")}")
+    expect run_paid("8").stdout.ends_with("""
+      Amended postage  2.37
+      Withdrawal fee   2.97
+      Already paid     8.00
+      Refund           2.66
+
+      The tray list comes to 8.30, which is 0.30 more than was paid.
+
+      """)
+  })
+}
+
+test "a receipt is settled even if there are no changes" with scenarios {
+  with_example(() => {
+    write_file("changes.csv", "letter,change,detail\n")
+    output = run_paid("8.29").stdout
+    expect output.contains("There is nothing to do.\n")
+    expect output.ends_with(
+      "Balance due      0.01\n\nThe tray list comes to 8.30, which is 0.01 more than was paid.\n"
+    )
+  })
+}
+
+test "a receipt isn't saved, so a later amendment goes by its own tray list" with scenarios {
+  with_example(() => {
+    expect run_command("{inputs} --save repacked.csv").exit_code == 0
+    expect run_command("{inputs} --paid 8.50 --save out.csv").exit_code == 0
+    expect read_file("out.csv") == read_file("repacked.csv")
+
+    write_file("later.csv", "letter,change,detail\n")
+    expect run_command("tariff.json out.csv later.csv").stdout
+      .ends_with("Already paid     8.66\nNothing due      0.00\n")
+  })
+}
+
+test "with a receipt, the account and its tables still go by the tray list" with scenarios {
+  with_example(() => {
+    listed = run_command("{inputs} --account listed.csv").stdout
+    expect run_command("{inputs} --account account.csv --paid 8.50").stdout == """
+      {listed.cut_text("Already paid").0}Already paid     8.50
+      Balance due      0.16
+
+      The tray list comes to 8.30, which is 0.20 less than was paid.
+
+      """
+    expect read_file("account.csv") == example_account
+  })
+}
+
+test "a wrong amount exits with 2, and nothing is written" with scenarios {
+  amount = each("-1", "+8", "8.305", "8.300", "8.", ".5", "1,000", "1e2", "$8", "1000000000000", "")
+  with_example(() => {
+    result = run_command("{inputs} --save out.csv --account account.csv --paid '{amount}'")
+    expect result.exit_code == 2 and result.stderr.contains("must be an amount such as 8, 8.3")
+    expect result.stdout == "" and read_file("out.csv") is none and read_file("account.csv") is none
+  })
+}

@@ -4,7 +4,7 @@ import unicode
 import ./postage/account { Account, TrayLine }
 import ./postage/amendment { Amendment }
 import ./postage/instructions { Instruction }
-import ./postage/statement { Settlement, Statement }
+import ./postage/statement { Payment, Settlement, Statement }
 
 pub fn report(amendment: Amendment, account: Account? = none) -> Text {
   var sections: List<Text> = [
@@ -18,6 +18,10 @@ pub fn report(amendment: Amendment, account: Account? = none) -> Text {
   }
 
   sections.push(summary(amendment))
+  if amendment.paid.postage != amendment.already_paid {
+    sections.push(discrepancy(amendment.paid.postage, amendment.already_paid))
+  }
+
   sections.join("\n")
 }
 
@@ -106,7 +110,7 @@ fn summary(amendment: Amendment) -> Text {
     rows.push(["Withdrawal fee", amendment.withdrawal_fee.text().with_commas()])
   }
 
-  rows.push(["Already paid", amendment.paid.postage.text().with_commas()])
+  rows.push(["Already paid", amendment.already_paid.text().with_commas()])
   rows.push(settlement_row(amendment.settlement))
   unicode.format_table(rows, [:left, :right])
 }
@@ -117,4 +121,10 @@ fn settlement_row(settlement: Settlement) -> List<Text> {
     :refund(amount) => ["Refund", amount.text().with_commas()]
     :nothing_due => ["Nothing due", "0.00"]
   }
+}
+
+fn discrepancy(listed: Payment, paid: Payment) -> Text {
+  gap = (listed - paid).abs().text().with_commas()
+  side = if listed > paid { "more" } else { "less" }
+  "The tray list comes to {listed.text().with_commas()}, which is {gap} {side} than was paid.\n"
 }
