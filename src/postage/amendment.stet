@@ -96,6 +96,11 @@ pub fn amend(
       )
   }
 
+  // Nobody claims back more than they paid.
+  claim if succeeds and result.settlement is :refund(amount) {
+    amount <= (receipt else result.paid.postage)
+  }
+
   // The fee is never more than the tray list's postage, and is nothing unless a letter is
   // withdrawn.
   claim if succeeds {
@@ -129,6 +134,19 @@ pub fn amend(
     withdrawal_fee,
     already_paid,
     settlement,
+  }
+}
+
+// A receipt alters no instruction, tray, statement or fee.
+pub proof fn receipt_only_settles(
+  tariff: Tariff,
+  trays: [Tray],
+  changes: [Change],
+  receipt: Receipt,
+) {
+  claim if amend(tariff, trays, changes) returns listed {
+    amend(tariff, trays, changes, receipt) returns given
+      and given == Amendment { ..listed, already_paid: receipt, settlement: given.settlement }
   }
 }
 
