@@ -14,6 +14,11 @@ That prints [example/report.txt](example/report.txt). `--save` is optional, and 
 tray list, which is the one to use for any later changes. `--account FILE` is optional too, and
 writes [the account](#the-account). Neither may name an input, or the same file as the other.
 
+`--paid AMOUNT` settles against the amount on the post office's receipt, in place of the tray list's
+postage. It's digits, with no decimal places or one or two, as in `8`, `8.3` or `8.30`, from 0 to
+999999999999.99. "Already paid" then shows it, and if the two differ, the report ends with a sentence
+such as "The tray list comes to 8.30, which is 0.20 less than was paid." The amount isn't saved.
+
 The command exits with 1 if the input is refused, 2 for a wrong argument or a file that can't be
 read, and 3 if the results can't be written.
 A million letters take about 2 seconds, or about 5 if every one changes.
@@ -79,9 +84,10 @@ A row whose two prices are equal is left out. Rows go by tray, as first listed, 
 with a letter's `pages` row first.
 
 The report then has two more tables. "Why the postage changed" adds up each cause. With the
-`rounding` of the two statements, they come to the amended postage less what was paid. "Repacking by
-tray" adds up each paid tray's `repacking` rows, with the highest amount first, and ties as the trays
-were listed. The fee isn't postage, so it's in neither the account nor these tables.
+`rounding` of the two statements, they come to the amended postage less the tray list's, even with
+`--paid`. "Repacking by tray" adds up each paid tray's `repacking` rows, with the highest amount
+first, and ties as the trays were listed. The fee isn't postage, so it's in neither the account nor
+these tables.
 
 ## The library
 
@@ -110,15 +116,19 @@ pub fn pull_letter(tariff_json: Str, trays: [Tray]) -> Text {
 [NOTES.md](NOTES.md) says how trays are repacked. That favors narrow areas and few moves, but doesn't
 search for the cheapest possible sort.
 
+To settle against a receipt, add its amount, as in `amend(tariff, trays, changes, receipt: 8.50)`.
+That's a `Receipt`, from ./postage/statement, and `Receipt.of(amount)` returns none if it's out of
+range. The amendment's `already_paid` is that amount, or without one, the `paid` statement's postage.
+
 `amend_with_account`, in ./postage/account, takes the same arguments, and returns the `Amendment` and
 its `Account`. That has the `rows`, the first table's `by_cause`, `rounding` and `total`, and the
 second's `repacking_by_tray`.
 
 ## What's proved, checked and tested
 
-The proofs cover the library, from the `Terms`, trays and changes that it's given to the `Amendment`
-and `Account` that it returns. They rely on the claims of Stet's standard library, a few of which are
-assumed, and on memory not running out.
+The proofs cover the library, from the `Terms`, trays, changes and receipt that it's given to the
+`Amendment` and `Account` that it returns. They rely on the claims of Stet's standard library, a few
+of which are assumed, and on memory not running out.
 The main claims are on `amend`, in [src/postage/amendment.stet](src/postage/amendment.stet), and on
 `amend_with_account`, in [src/postage/account.stet](src/postage/account.stet).
 
@@ -149,9 +159,12 @@ The main claims are on `amend`, in [src/postage/amendment.stet](src/postage/amen
   letters is still in a tray with that label, and so has the same price.
 - In both statements, every letter has a rate, and is counted once, on the one line for its level
   and weight step. The lines add up to the total, which is rounded to the nearest cent.
-- The fee is the tariff's share of what was paid for the withdrawn letters, rounded once, with halves
-  up. It's never more than the postage that was paid, and it's 0 if nothing is withdrawn.
-- What was paid, plus the balance or less the refund, is the amended postage plus the fee.
+- The fee is the tariff's share of the withdrawn letters' prices, rounded once, with halves up. It's
+  never more than the tray list's postage, and it's 0 if nothing is withdrawn.
+- What was paid, plus the balance or less the refund, is the amended postage plus the fee, and a
+  refund is never more than was paid. What was paid is the receipt's amount, if that's given, and
+  otherwise the tray list's postage.
+- A receipt alters no instruction, tray, statement or fee.
 - Following the `instructions` in order withdraws and changes the right letters, leaves each other
   letter in its repacked tray, and leaves just those trays in use, with their labels. No step looks
   for a letter in the wrong tray, or removes a tray that still holds one.
@@ -160,7 +173,7 @@ The main claims are on `amend`, in [src/postage/amendment.stet](src/postage/amen
 - The amendment is the same as it would be without the account.
 - Each letter's rows add up to its amended price, or 0 if it's withdrawn, less its price paid.
 - Each cause has one line, with the count and sum of its rows. With the rounding, which is less than
-  a cent either way, those lines come to the amended postage less what was paid.
+  a cent either way, those lines come to the amended postage less the tray list's.
 - The trays' lines add up to the `repacking` line.
 
 **Proved of every top-up:** it borrows no more than half of the tray's minimum, rounded down, from
@@ -186,6 +199,7 @@ build whose proofs weren't run, where a wrong answer would panic.
   with equal prices is left out. They're compared with a plain model, on random mailings and on one
   of a million letters.
 - That a fee alters no instruction, tray, statement or row, and that it's 0 when it's left out.
+- Reading the amount that `--paid` gives, and that a receipt alters nothing in the account.
 - That an output never replaces an input or the other output.
 - The time that a repacking or an account takes.
 - That each other kind of bad tariff is refused, the reason that a refusal gives, and the order of a
