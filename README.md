@@ -133,28 +133,30 @@ The main claims are on `amend`, in [src/postage/amendment.stet](src/postage/amen
 `amend_with_account`, in [src/postage/account.stet](src/postage/account.stet).
 
 **Proved of every call:**
-- A tariff is accepted if its weight steps rise, each level has a price for each step, its codes are
-  well formed, no area, level or code is listed twice, and each area has a known level and leads up
-  to one whose minimum is 1 and that has no parent. Its `code_characters` have to be valid too, and
-  it's refused if they aren't.
-- Trays that meet the postal rules, with changes that can be made, get an amendment, as long as all
-  the letters would cost under 900 trillion at the tariff's highest price. Trays that break a rule
-  and changes that can't be made are refused.
-- Within the same limit, they get an account if it's asked for.
+- A valid tariff is accepted. That's one whose weight steps rise, whose levels have a price for each
+  step, whose codes and `code_characters` are well formed, and that lists no area, level or code
+  twice. Each area needs a known level, and its parents have to end at an area whose minimum is 1.
+- A tariff with bad `code_characters` is refused.
+- Trays are refused if an id is repeated, if a tray has an unknown label or is below its minimum or
+  above its capacity, or if a letter is too heavy to mail or in a tray that doesn't serve it.
+  Changes are refused if one of them can't be made, as [NOTES.md](NOTES.md) describes.
+- Any other trays and changes get an amendment, and an account if it's asked for, as long as all the
+  letters would cost under 900 trillion at the tariff's highest price.
 - Making a tariff, amending a mailing and accounting for it always end, and never panic.
 
-**Proved of the lookups,** against the terms as they were given:
+**Proved of areas and prices:**
 - An address belongs to the area that matches it with the fewest `?`s, and is served by just that
-  area and those above it. A `?` matches just the terms' `code_characters`. That those are the
+  area and those above it. A `?` matches just the tariff's `code_characters`. That those are the
   digits when they're left out is only tested.
-- A label has the minimum and prices of its area's level, and a letter pays the price of the
+- A tray has the minimum and prices of its area's level, and a letter pays the price of the
   lightest step that allows its weight.
 
 **Proved of every amendment:**
 - Just the withdrawn letters are removed. Each other letter has its last address and the weight of
   all its extra pages, and is in exactly one tray, which serves it. There are no other letters.
 - Every letter's address matches one of the tariff's codes.
-- No tray is below its minimum or above its capacity.
+- No repacked tray is below its minimum or above its capacity. A tray may be too full partway
+  through the instructions, so staff may have to set its new letters aside for a moment.
 - A tray with no withdrawn or changed letter is still in use, with the same label. Each of its
   letters is still in a tray with that label, and so has the same price.
 - In both statements, every letter has a rate, and is counted once, on the one line for its level
@@ -176,8 +178,8 @@ The main claims are on `amend`, in [src/postage/amendment.stet](src/postage/amen
   a cent either way, those lines come to the amended postage less the tray list's.
 - The trays' lines add up to the `repacking` line.
 
-**Proved of every top-up:** it borrows no more than half of the tray's minimum, rounded down, from
-the trays that already meet theirs.
+**Proved of borrowing:** when a tray is topped up to its minimum, it borrows no more than half of
+that minimum, rounded down, from the trays that already meet theirs.
 
 **Also checked on every call.** The repacked trays are audited against the rules on letters,
 minimums, capacity and untouched trays. It's proved that they pass, so the audit only matters in a
@@ -192,15 +194,15 @@ build whose proofs weren't run, where a wrong answer would panic.
 - That a changed tray keeps any discount. The proofs would allow all its letters to go at the full
   rate. Tests check that letters don't move to a broader area past a tray with room for them, or
   when they could make a tray of their own.
-- That a tray borrows nothing if displaced letters would do, and that it does borrow when a loan
-  within the limit would keep its discount. That's tried at minimums of up to 1,001, on an area with
-  one undersized tray, whose letters all weigh the same.
-- Each row's cause, trays and two prices, each tray's own line, the order of both, and that a row
-  with equal prices is left out. They're compared with a plain model, on random mailings and on one
-  of a million letters.
+- That a tray borrows nothing if letters that need a new tray would do, and that it does borrow when
+  a loan within the limit would keep its discount. That's tried at minimums of up to 1,001, on an
+  area with one undersized tray, whose letters all weigh the same.
+- The account's details: each row's cause, trays and two prices, each tray's own line, the order of
+  the rows and lines, and that a row with equal prices is left out. They're compared with a plain
+  model, on random mailings and on one of a million letters.
 - That a fee alters no instruction, tray, statement or row, and that it's 0 when it's left out.
 - Reading the amount that `--paid` gives, and that a receipt alters nothing in the account.
-- That an output never replaces an input or the other output.
-- The time that a repacking or an account takes.
+- That `--save` and `--account` never replace an input or each other's file.
+- The time that a repacking or an account takes. [REVIEWS.md](REVIEWS.md) has a slow case.
 - That each other kind of bad tariff is refused, the reason that a refusal gives, and the order of a
   statement's lines.
