@@ -68,3 +68,81 @@ The owner has already accepted these gaps. Here is what they cost, with no warni
   3-digit tray of 150. The other 149 go at the full rate, and 20.07 is due, though a 5-digit tray
   serves them all and has room. Beside a tray of 500 with the same label, withdrawing 75 letters
   from a 5-digit tray of 150 refunds 44.47, and withdrawing 76 refunds only 31.23.
+
+## 2027-01-08, at 4f12f44
+
+This review looked where the one above didn't. It found one minor bug, again about speed, and no
+wrong tray, instruction or amount.
+
+### What was tried
+- 6,000 random mailings were run again with their rows and changes shuffled, and again from the saved
+  list. The saved list always needed nothing more. In two, the order of the tray list's rows altered
+  the balance, which no rule forbids.
+- Borrowing, where rule 13 of NOTES.md stops: 4,000 mailings with uneven weights, in which no
+  possible loan was missed, and 1,500 with withdrawals from several trays, at a minimum of 150.
+- Tariffs with up to 5,000 levels, 100,000 groups that can't be topped up, and ten million letters,
+  which took 42 seconds and 5 GB with `--account`.
+- Files as an office might make them: Latin-1, UTF-16, decimal commas, inch marks, ditto marks,
+  formulas, and repeated, null or misspelled fields in the tariff.
+- Repeated options, hard links, devices, a full disk under the report, a replaced file's permissions,
+  large negative amounts, and withdrawing every letter.
+- The library, from a test, with README.md's example and its ways to give a receipt.
+
+### Bug: a million letters take a minute if each area has its own level
+**Input.** Prices and minimums belong to levels, so a tariff that sets them area by area needs a level
+for each. This one has 5,000 areas, with a tray of 200 letters for each, and one letter is withdrawn:
+
+```python
+import json
+AREAS = 5000
+levels = [{"name": "full", "minimum": 1, "prices": [0.78, 1.07, 1.36]}]
+areas = [{"name": "mixed", "level": "full", "codes": ["?????"]}]
+for at in range(AREAS):
+    code = f"{at:05}"
+    levels.append({"name": code, "minimum": 150, "prices": [0.593, 0.873, 1.153]})
+    areas.append({"name": code, "level": code, "parent": "mixed", "codes": [code]})
+with open("tariff.json", "w") as tariff:
+    json.dump({"tray": {"letters": 400, "weight": 20000}, "page_weight": 4.5,
+               "weight_steps": [28, 56, 99], "levels": levels, "areas": areas}, tariff)
+with open("trays.csv", "w") as trays, open("changes.csv", "w") as changes:
+    trays.write("tray,area,letter,postal_code,weight\n")
+    changes.write("letter,change,detail\n0-0,withdraw,\n")
+    for tray in range(5000):
+        code = f"{tray % AREAS:05}"
+        for at in range(200):
+            trays.write(f"T{tray},{code},{tray}-{at},{code},{[20, 40, 60][at % 3]}\n")
+```
+
+**The right answer.** A refund of 0.59, in a few seconds. README.md says that a million letters take
+about 2. If the same 5,000 areas share one level, the run takes 3.
+
+**What it did.** It gave that refund, but took 64 seconds. With 900 areas it took 11, and a like
+mailing with 900 levels and 13 weight steps took 33. With 100 levels it took under 4, so an ordinary
+tariff isn't affected.
+
+### For the owner to decide
+None of these breaks a rule, but each could hurt a user. They use the example's files, unless they
+say otherwise.
+
+1. **Ditto marks in a column that isn't read can hide a withdrawal.** With these changes, the command
+   exits with 0, refunds 0.81 in place of 1.59, and mails L03:
+
+   ```
+   letter,change,detail,reason
+   L01,withdraw,,deceased
+   L02,withdraw,,"
+   L03,withdraw,,"
+   ```
+
+   That's valid CSV, in which the two marks quote one cell that holds L03's row. It takes a file
+   that's typed by hand, and a lone mark is refused. Should a cell that spans lines get a warning?
+2. **Two undersized trays can lose a discount that loans within the limit would keep.** The minimum is
+   150, and a tray holds 200 letters and a weight of 6,000. Four trays for 20001 have 150, 150, 200
+   and 200 letters that weigh 20. Withdraw 40 from each of the first two. Each could borrow 40, for a
+   refund of 47.44. Instead, staff move 90 letters from the second to the first, the other 20 go at
+   the full rate, and the refund is 43.70. Should rule 13 cover several trays?
+3. **An id that looks like a formula goes into the CSV as it is.** Rename L01 to `=1+1`, and the
+   account's row begins `=1+1,T1`, which a spreadsheet would take as a formula. That matters if ids
+   come from outside the office. Should such ids be refused, or marked in the account?
+4. **A repeated option silently replaces the earlier one.** `--paid 8 --paid 9` settles against 9.00,
+   though someone with two receipts might mean 17.00. Should that be refused?
