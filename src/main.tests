@@ -630,3 +630,42 @@ test "a wrong amount exits with 2, and nothing is written" with scenarios {
     expect result.stdout == "" and read_file("out.csv") is none and read_file("account.csv") is none
   })
 }
+
+const line_break = "a cell has a line break, or opens a quote that isn't closed on its line"
+
+fn write_reasons(reason: Str, ending: Str) {
+  rows = "L01,withdraw,,deceased\nL02,withdraw,,{reason}\nL03,withdraw,,{reason}\n"
+  write_file("changes.csv", "letter,change,detail,reason\n{rows}".replace("\n", ending))
+}
+
+test "ditto marks in the changes are refused, and reasons of one line aren't" with scenarios {
+  ending = each("\n", "\r\n")
+  with_example(() => {
+    write_reasons(`"`, ending)
+    expect refusal_of("changes.csv") == "line 3: {line_break}"
+
+    for reason in ["deceased", `"moved, ""no"" address"`] {
+      write_reasons(reason, ending)
+      expect run_command(inputs).stdout.ends_with("Refund           1.59\n")
+    }
+  })
+}
+
+test "ditto marks in the tray list are refused" with scenarios {
+  with_example(() => {
+    rows = trays_csv.lines()[1..].map(row => {
+      if row.contains("L12") or row.contains("L13") { "{row},\"\n" } else { "{row},x\n" }
+    })
+
+    write_file("trays.csv", "tray,area,letter,postal_code,weight,note\n{rows.join("")}")
+    expect refusal_of("trays.csv") == "line 13: {line_break}"
+  })
+}
+
+test "a note or a heading of two lines is refused" with scenarios {
+  (heading, reason, line) = each(("reason", "\"moved\naway\"", 2), ("\"the\nreason\"", "moved", 1))
+  with_example(() => {
+    write_file("changes.csv", "letter,change,detail,{heading}\nL01,withdraw,,{reason}\n")
+    expect refusal_of("changes.csv") == "line {line}: {line_break}"
+  })
+}
