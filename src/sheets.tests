@@ -1,4 +1,5 @@
 import printf
+import random
 import ./postage/areas { Name }
 import ./postage/samples { add_pages, readdress, tray, withdraw }
 
@@ -92,4 +93,65 @@ test "an account's ids are written as the tray list's are" {
 
   expect write_trays([Tray { id, area: "200", letters }]).lines()[1] == "{cell},200,{cell},20001,20"
   expect write_account([row]).lines()[1] == "{cell},{cell},{cell},pages,1234.5000,0.0000,-1234.5000"
+}
+
+const plain_notes: List<Text> = ["moved", "", `""`, `"moved, ""no"" address"`, `""""`]
+const broken_notes: List<Text> = [`"`, `"moved`, `"""`, "\"a\nb\"", "\"a\rb\"", "\"\r\n\"", "a\rb"]
+
+// Adds a column of notes and some empty lines, and may spoil any row, even the header. Returns the
+// sheet, and the line on which the first spoiled row begins.
+fn typed_by_hand(edit rng: random.Rng, sheet: Str) -> (Text, Int?) {
+  ending = if rng.below(2) == 0 { "\n" } else { "\r\n" }
+  column = rng.below(4)
+  var typed = "", first_spoiled: Int? = none
+  for line in sheet.lines() {
+    typed.add(ending.repeat(rng.below(2)))
+    var cells = line.split(',').map(cell => Text(cell))
+    cells.insert(column, plain_notes[rng.below(plain_notes.size)])
+    if rng.below(5) == 0 {
+      first_spoiled = first_spoiled else typed.count("\n") + 1
+      if rng.below(4) == 0 {
+        edit cell = cells[(column + 1) % cells.size]
+        cell = "\"{cell}{ending}\""
+      } else {
+        cells[column] = broken_notes[rng.below(broken_notes.size)]
+      }
+    }
+
+    typed.add(cells.join(",") + ending)
+  }
+
+  (typed, first_spoiled)
+}
+
+// The number that follows "line " in a refusal.
+fn line_named(message: Str) -> Int? {
+  rest = try message.cut_text("line ").1
+  rest.bytes[..rest.bytes.skip(0, ascii_set("0123456789"))].to_int()
+}
+
+test "each line is read as a row of its own, or the first row that isn't on one line is named" (
+  seed: u64,
+) {
+  var rng = random.new(seed)
+  trays = [tray("A", "200", 1 + rng.below(6), "20001")]
+  changes = trays[0].letters.map(letter => withdraw(letter.id))
+  is_tray_list = each(true, false)
+  (sheet, spoiled) = typed_by_hand(
+    edit rng,
+    if is_tray_list {
+      write_trays(trays)
+    } else {
+      changes_header + changes.map(change => "{change.letter},withdraw,\n").join("")
+    },
+  )
+
+  is_whole = {
+    if is_tray_list { read_trays(sheet) == trays } else { read_changes(sheet) == changes }
+  } catch e {
+    expect spoiled is not none and line_named("{e}") == spoiled
+    return
+  }
+
+  expect is_whole and spoiled is none
 }
