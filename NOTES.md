@@ -33,6 +33,8 @@
     price paid. So the account's rounding is less than a cent, either way.
 15. Neither the account nor the withdrawal fee alters the instructions, trays or statements.
 16. The amount on the receipt never alters the instructions, trays or statements.
+17. Every line of a tray list or of the changes that isn't empty is read as a row of its own, or the
+    file is refused.
 
 ## Other rules that a user would notice
 Trays:

@@ -27,6 +27,10 @@ The files have no totals and no record of earlier changes, so the command has tw
 - It may not notice a file that's cut short. A last weight of 25 that's cut to 2 is believed.
 - It may not notice changes that are run twice. On the saved list, their pages are added again.
 
+Each row of the tray list and the changes has to be on one line. A file is refused if any cell has a
+line feed or a carriage return in it, even in the header or a column that isn't read, so a note of
+two lines is refused too. The message names the file and the line on which the row begins.
+
 An id, a name or a postal code is refused, in any of the three files, if it has a control character,
 a line break or a direction mark, since the report couldn't show it. The message names the file and,
 for CSV, the line. Spaces and tabs around a cell don't count, nor do columns that aren't read. The
@@ -188,6 +192,7 @@ build whose proofs weren't run, where a wrong answer would panic.
 **Only tested:**
 - Reading and writing the files, and printing the report. The printed sentences are read back and
   followed, on random mailings and on ones of 200,000 letters.
+- That each line of a CSV file that isn't empty is read as a row of its own, or the file is refused.
 - That the command refuses the ids, names and postal codes that it couldn't print.
 - That an instruction names no unknown letter, that a tray is started before letters are moved to
   it, and the count in "move the remaining 3 letters".

@@ -22,6 +22,7 @@ ChangeRow is csv.Csv
 
 pub type SheetProblem =
   | missing_column(name: Text)
+  | line_break(line: Int)
   | two_labels(line: Int, tray: Text)
   | bad_detail(line: Int, needed: Detail)
 
@@ -35,6 +36,8 @@ pub SheetProblem is Shown {
   fn text(self) -> LogLine {
     match self {
       :missing_column(name) => "the first line has no column named {name}"
+      :line_break(line) =>
+        "line {line}: a cell has a line break, or opens a quote that isn't closed on its line"
       :two_labels(line, tray) => "line {line}: tray {tray} has another area on an earlier line"
       :bad_detail(line, needed) => "line {line}: {needed.rule}"
     }
@@ -43,14 +46,36 @@ pub SheetProblem is Shown {
 
 // The header is checked even if no rows follow, so that an empty file doesn't pass for a list.
 fn for_each_row<Row: csv.Csv + Owned, E>(text: Str, handle: fn(Int, Row) fails E) {
+  var header = csv.reader(text, ',')
+  if next_row(edit header) { check_one_line(header) }
+
   var reader = csv.named_reader(text, ',')
   reader.rename_columns(name => name.trim())
   for name in csv.column_names<Row>() {
     if not reader.names.has(name) { fail SheetProblem.missing_column(name) }
   }
 
-  while reader.next() {
-    handle(reader.line, reader.decode<Row>(csv.RecordOptions { trim_cells: true }))
+  while next_row(edit reader) {
+    row = reader.decode<Row>(csv.RecordOptions { trim_cells: true })
+    check_one_line(reader)
+    handle(reader.line, row)
+  }
+}
+
+// If a row runs on and turns out to be malformed further down, the mistake is where it began.
+fn next_row(edit reader: csv.Reader) -> Bool {
+  reader.next() catch e {
+    if e.line > reader.line { fail SheetProblem.line_break(reader.line) }
+    fail e
+  }
+}
+
+const line_breaks = ascii_set("\n\r")
+
+// CSV lets a quoted cell span lines, so two ditto marks would make one cell of the rows between.
+fn check_one_line(reader: csv.Reader) {
+  if reader.row.any(cell => cell.bytes.find_in(line_breaks) is not none) {
+    fail SheetProblem.line_break(reader.line)
   }
 }
 
