@@ -111,3 +111,44 @@ test "a tray keeps its discount if a loan within the limit would do" (seed: u64)
     expect borrowed_by_a(amendment) == 0
   }
 }
+
+const tray_of_200 = Capacity { letters: 200, weight: 6000 }
+
+// A and B are at their minimum, and each lender has 50 letters to spare.
+fn two_short_trays(
+  from_a: Size,
+  from_b: Size,
+  lenders: [Name] = ["C", "D"],
+  capacity: Capacity = tray_of_200,
+) -> Amendment {
+  trays = [tray("A", "20001", 150, "20001"), tray("B", "20001", 150, "20001")]
+    + lenders.map(id => tray(id, "20001", 200, "20001"))
+  changes = withdraw_from_a(from_a) + List.filled_by(from_b, at => withdraw("B{at + 1}"))
+  amend(example_tariff(150, capacity), trays, changes)
+}
+
+test "two trays that are 40 short borrow 40 each" {
+  capacity = each(tray_of_200, Capacity { letters: 500, weight: 4000 })
+  amendment = two_short_trays(40, 40, capacity: capacity)
+  expect sizes(amendment) == ["A 20001: 150", "B 20001: 150", "C 20001: 150", "D 20001: 170"]
+  expect amendment.paid.postage == 415.10 and amendment.amended.postage == 367.66
+  expect amendment.settlement == :refund(47.44)
+}
+
+test "a tray that's 10 short leaves alone one that's 75 short" {
+  amendment = two_short_trays(10, 75)
+  expect sizes(amendment) == ["A 20001: 150", "B 20001: 150", "C 20001: 150", "D 20001: 165"]
+  expect amendment.amended.postage == 364.70 and amendment.settlement == :refund(50.40)
+}
+
+test "two short trays that fit in one are merged, and borrow nothing" {
+  amendment = two_short_trays(50, 50)
+  expect sizes(amendment) == ["A 20001: 200", "C 20001: 200", "D 20001: 200"]
+  expect amendment.settlement == :refund(59.30)
+}
+
+test "with too few spare letters for both, one short tray fills the other" {
+  amendment = two_short_trays(40, 40, lenders: ["C"])
+  expect sizes(amendment) == ["A 20001: 200", "B mixed: 20", "C 20001: 200"]
+  expect amendment.settlement == :refund(43.70)
+}
