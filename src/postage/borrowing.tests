@@ -152,3 +152,46 @@ test "with too few spare letters for both, one short tray fills the other" {
   expect sizes(amendment) == ["A 20001: 200", "B mixed: 20", "C 20001: 200"]
   expect amendment.settlement == :refund(43.70)
 }
+
+// Each short tray is within the limit, and the lenders have just enough to spare, or more. One may
+// have moved up from a narrower area, and other letters may be readdressed to this one.
+test "groups keep their discount if loans within the limit would do for them all" (seed: u64) {
+  var rng = random.new(seed)
+  minimum = 2 + rng.below(each(10, 200))
+  shortfalls = List.filled_by(1 + rng.below(6), _ => 1 + rng.below(minimum / 2))
+  var lenders = List.filled(1 + rng.below(8), minimum)
+  for at in 0..shortfalls.sum() + rng.below(2) * rng.below(minimum) {
+    lenders[at % lenders.size] += 1
+  }
+
+  grams = 1 + rng.below(99)
+  most = lenders[0] + rng.below(2)
+  capacity = if rng.below(2) == 0 {
+    Capacity { letters: most, weight: Mass(100 * most) }
+  } else {
+    Capacity { letters: 2 * most, weight: Mass(grams * most + rng.below(grams)) }
+  }
+
+  var trays =
+    List.filled_by(lenders.size, at => tray("B{at}-", "200", lenders[at], "20001", Mass(grams)))
+  var changes = List<Change>()
+  for at, short in shortfalls {
+    area: Name = if at == 0 and rng.below(2) == 0 { "20001" } else { "200" }
+    trays.push(tray("A{at}-", area, minimum, "20001", Mass(grams)))
+    changes.append(List.filled_by(short, letter => withdraw("A{at}-{letter + 1}")))
+  }
+
+  if rng.below(3) == 0 {
+    arrivals = tray("C", "mixed", 1 + rng.below(minimum), "99999", Mass(grams))
+    changes.append(arrivals.letters.map(letter => readdress(letter.id, "20003")))
+    trays.push(arrivals)
+  }
+
+  rng.shuffle(edit trays)
+  for after in amend(example_tariff(minimum, capacity), trays, changes).trays {
+    expect after.area == "200" or after.letters.all(letter => letter.id.starts_with("C"))
+    if not after.id.starts_with("B") {
+      expect 2 * after.letters.count(letter => letter.id.starts_with("B")) <= minimum
+    }
+  }
+}
