@@ -27,8 +27,9 @@
 11. The command accepts no id, name or postal code that the report would print with a character
     replaced by U+FFFD.
 12. No top-up borrows more than half of the tray's minimum, rounded down.
-13. A tray that can keep its discount by borrowing within that limit doesn't lose it for want of a
-    loan, where the area's letters all weigh the same and it's the only undersized group.
+13. Where an area's letters all weigh the same, each of its undersized groups is short by no more
+    than that limit, and its other trays have enough spare letters for all of them, none of those
+    groups' letters moves to a broader area.
 14. Each letter's rows in the account add up to its amended price, or 0 if it's withdrawn, less its
     price paid. So the account's rounding is less than a cent, either way.
 15. Neither the account nor the withdrawal fee alters the instructions, trays or statements.
@@ -58,6 +59,10 @@ Repacking:
   room the area's trays have, and the rest move up to the parent area.
 - A top-up uses other displaced letters first. It may then borrow, within rule 12's limit, from the
   spare letters of trays with the same label, even untouched ones. Their price stays the same.
+- Those displaced letters include the smaller groups', unless that would break rule 13. Then no group
+  in the area gives letters to another's top-up.
+- In rule 13, a group may have moved up from a narrower area. A single letter that has left its tray
+  isn't a group, and nor is a tray that has been emptied.
 - An undersized group only moves to broader areas, even if a narrower tray serves it and has room.
 - Letters are never taken from a tray of another area to save a discount.
 - A group keeps its tray when it moves up, unless it's merged. New trays are named new-1, new-2 and

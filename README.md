@@ -199,9 +199,10 @@ build whose proofs weren't run, where a wrong answer would panic.
 - That a changed tray keeps any discount. The proofs would allow all its letters to go at the full
   rate. Tests check that letters don't move to a broader area past a tray with room for them, or
   when they could make a tray of their own.
-- That a tray borrows nothing if letters that need a new tray would do, and that it does borrow when
-  a loan within the limit would keep its discount. That's tried at minimums of up to 1,001, on an
-  area with one undersized tray, whose letters all weigh the same.
+- That an area's undersized groups keep their discount when loans within the limit would do for them
+  all, and its letters all weigh the same. That's tried on one group at minimums of up to 1,001, and
+  on up to six at minimums of up to 201.
+- That a tray otherwise borrows nothing if letters that need a new tray would do.
 - The account's details: each row's cause, trays and two prices, each tray's own line, the order of
   the rows and lines, and that a row with equal prices is left out. They're compared with a plain
   model, on random mailings and on one of a million letters.

@@ -182,9 +182,8 @@ test "groups keep their discount if loans within the limit would do for them all
   }
 
   if rng.below(3) == 0 {
-    arrivals = tray("C", "mixed", 1 + rng.below(minimum), "99999", Mass(grams))
-    changes.append(arrivals.letters.map(letter => readdress(letter.id, "20003")))
-    trays.push(arrivals)
+    trays.push(tray("C", "22201", minimum, "22201", Mass(grams)))
+    changes.append(List.filled_by(1 + rng.below(minimum), at => readdress("C{at + 1}", "20003")))
   }
 
   rng.shuffle(edit trays)
@@ -194,4 +193,14 @@ test "groups keep their discount if loans within the limit would do for them all
       expect 2 * after.letters.count(letter => letter.id.starts_with("B")) <= minimum
     }
   }
+}
+
+test "neither a readdressed letter nor an emptied tray stops two short trays from borrowing" {
+  trays = ["A", "B", "E"].map(id => tray(id, "20001", 150, "20001"))
+    + ["C", "D"].map(id => tray(id, "20001", 200, "20001"))
+    + [tray("F", "22201", 151, "22201")]
+  withdrawn = trays[0].letters[..40] + trays[1].letters[..40] + trays[2].letters
+  changes = withdrawn.map(letter => withdraw(letter.id)) + [readdress("F1", "20001")]
+  expect sizes(amend(example_tariff(150, tray_of_200), trays, changes))
+    == ["A 20001: 150", "B 20001: 150", "C 20001: 150", "D 20001: 171", "F 22201: 150"]
 }

@@ -53,6 +53,16 @@ fn Station.relist_donors(self, plan: TopUp, queue: [Load], edit directory: Direc
   for donor, _ in plan.gifts { @relist(donor, queue, edit directory) }
 }
 
+// Leaves only the queue's single letters on offer.
+fn Directory.unlist_groups(edit self, queue: [Load]) {
+  claim never panics
+  claim terminates
+
+  for at, load in queue {
+    if load.is_group() { @queued.set(at, Offer {}) }
+  }
+}
+
 fn Directory.donor_of(self, up_to: Mass, may_borrow: Bool) -> Donor? {
   claim never panics
   claim terminates

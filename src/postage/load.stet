@@ -53,6 +53,9 @@ internal fn Load.size(self) -> Int { @pieces.size }
 internal fn Load.is_empty(self) -> Bool { @pieces.is_empty() }
 internal fn Load.weight(self) -> Mass { @capacity.weight - @room }
 
+// It's neither an emptied tray, nor a single letter that has left its tray.
+internal fn Load.is_group(self) -> Bool { @size() > 1 or (@size() == 1 and @tray is not none) }
+
 // Counts from 0, which is the piece that `take_lightest` would return.
 internal fn Load.nth_lightest(self, rank: Int) -> Piece { @pieces[@pieces.size - 1 - rank] }
 

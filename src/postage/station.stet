@@ -54,8 +54,54 @@ internal spec fn all_have(loads: [Load], capacity: Capacity) -> Bool {
   every load in loads { load.capacity == capacity }
 }
 
-// Places the waiting groups, largest first, and returns what has to go to a broader area.
+// Places the waiting groups, and returns what has to go to a broader area.
 internal fn Station.place_waiting(edit self) -> List<Load> {
+  proved require @is_valid()
+  claim is_progress(self, result, old self, old @waiting)
+  claim if @minimum == 1 { result.is_empty() }
+  claim never panics
+  claim terminates
+
+  if not @can_lend_to_all() { return @place(may_take_from_groups: true) }
+
+  // Topping up one group from another saves loans, but can leave the other too short to borrow.
+  untouched = self
+  left = @place(may_take_from_groups: true)
+  if left.is_empty() { return left }
+  self = untouched
+  @place(may_take_from_groups: false)
+}
+
+// Several groups are waiting, and loans within the limit are sure to bring them all to the minimum.
+fn Station.can_lend_to_all(self) -> Bool {
+  proved require @is_valid()
+  claim never panics
+  claim terminates
+
+  var groups = 0, spare: i128 = 0
+  for load in @waiting {
+    if not load.is_group() { continue }
+    short = @minimum - load.size()
+    if short > @loan_limit() { return false }
+    groups += 1
+    spare -= short
+  }
+
+  for tray in @standing { spare += tray.size() - @minimum }
+  groups > 1 and spare >= 0 and @has_one_weight()
+}
+
+fn Station.has_one_weight(self) -> Bool {
+  weight = @waiting.first_where(load => not load.is_empty())?.nth_lightest(0).weight
+  @waiting.all(load => load.pieces.all(piece => piece.weight == weight))
+    and @standing.all(load => load.pieces.all(piece => piece.weight == weight))
+}
+
+// It isn't worth moving a trayful of other letters to save the discount on a few.
+fn Station.loan_limit(self) -> Int { @minimum / 2 }
+
+// The largest groups are placed first.
+fn Station.place(edit self, may_take_from_groups: Bool) -> List<Load> {
   proved require @is_valid()
   claim is_progress(self, result, old self, old @waiting)
   claim if @minimum == 1 { result.is_empty() }
@@ -65,7 +111,7 @@ internal fn Station.place_waiting(edit self) -> List<Load> {
   trays_needed = @fewest_trays()
   var groups = replace(edit @waiting, [])
   groups.sort_by(group => (-group.size(), group.weight()))
-  unplaced = @place_whole(groups, trays_needed)
+  unplaced = @place_whole(groups, trays_needed, may_take_from_groups)
 
   // A group is split up only as a last resort, since that's the most work for staff.
   left = @pool(unplaced)
@@ -73,7 +119,12 @@ internal fn Station.place_waiting(edit self) -> List<Load> {
 }
 
 // Returns the groups that can neither make a tray nor be merged into one.
-fn Station.place_whole(edit self, take groups: List<Load>, trays_needed: i128) -> List<Load> {
+fn Station.place_whole(
+  edit self,
+  take groups: List<Load>,
+  trays_needed: i128,
+  may_take_from_groups: Bool,
+) -> List<Load> {
   proved require @is_valid() and all_have(groups, @capacity)
   claim is_progress(self, result, old self, old groups)
   claim if @minimum == 1 { result.is_empty() }
@@ -84,6 +135,7 @@ fn Station.place_whole(edit self, take groups: List<Load>, trays_needed: i128) -
   var queue = groups
   queue.reverse()
   var directory = @directory_of(queue)
+  if not may_take_from_groups { directory.unlist_groups(queue) }
 
   // Once a single letter has failed to start a tray, those that are no lighter needn't try.
   var failed_weight: Mass? = none, unplaced = List<Load>()
@@ -277,8 +329,7 @@ fn Station.top_up(
   claim never panics
   claim terminates
 
-  // It isn't worth moving a trayful of other letters to save the discount on a few.
-  plan = @plan_top_up(group, queue, edit directory, loan_limit: @minimum / 2) else return false
+  plan = @plan_top_up(group, queue, edit directory, loan_limit: @loan_limit()) else return false
   @collect(plan.gifts.entry_list(), edit group, edit queue)
   @relist_donors(plan, queue, edit directory)
   true
