@@ -669,3 +669,28 @@ test "a note or a heading of two lines is refused" with scenarios {
     expect refusal_of("changes.csv") == "line {line}: {line_break}"
   })
 }
+
+test "a repeated option exits with 2, and nothing is written" with scenarios {
+  (options, name) = each(
+    ("--paid 8 --paid 9", "--paid"),
+    ("--paid 8 --paid 8", "--paid"),
+    ("--paid=8 --paid 9", "--paid"),
+    ("--save a --save b", "--save"),
+    ("--save a --paid 8 --save=a", "--save"),
+    ("--account a --account b", "--account"),
+    ("--account a --save b --account a", "--account"),
+  )
+  with_example(() => {
+    result = run_command("{inputs} {options}")
+    expect result.exit_code == 2 and result.stderr.contains("{name} was given twice")
+    expect result.stdout == "" and read_file("a") is none and read_file("b") is none
+  })
+}
+
+test "each option may be given once, beside the others" with scenarios {
+  with_example(() => {
+    result = run_command("{inputs} --paid 8.30 --save a --account b")
+    expect result.exit_code == 0 and result.stdout.ends_with("Balance due      0.36\n")
+    expect read_file("a") is not none and read_file("b") == example_account
+  })
+}
