@@ -20,7 +20,7 @@ postage. It's digits, with no decimal places or one or two, as in `8`, `8.3` or 
 such as "The tray list comes to 8.30, which is 0.20 less than was paid." The amount isn't saved.
 
 The command exits with 1 if the input is refused, 2 for a wrong argument or a file that can't be
-read, and 3 if the results can't be written.
+read, and 3 if the results can't be written. Giving an option twice is a wrong argument.
 A million letters take about 2 seconds, or about 5 if every one changes.
 
 The files have no totals and no record of earlier changes, so the command has two limits:

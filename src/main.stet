@@ -102,7 +102,10 @@ fn write_results(options: Options, amendment: Amendment, account: Account?) {
 }
 
 fn main() -> u8 {
-  options = cli.read<Options>("amend-mailing") catch e { return cli.report(e) }
+  options = cli.read<Options>("amend-mailing", reject_repeats: true) catch e {
+    return cli.report(e)
+  }
+
   clash = output_clash(options) catch e {
     // An account that can't even be looked for can't be written.
     is_account = options.account?.path().display() == e.path
