@@ -31,3 +31,8 @@ stops_with 2 --save new.csv --account here/new.csv
 ln -s circle circle
 stops_with 3 --account circle
 stops_with 3 --save new.csv --account trays.csv/account.csv
+
+long_name=$(printf '%0300d' 0)
+stops_with 3 --save circle
+stops_with 3 --save "$long_name"
+stops_with 2 --save trays.csv
