@@ -36,3 +36,21 @@ long_name=$(printf '%0300d' 0)
 stops_with 3 --save circle
 stops_with 3 --save "$long_name"
 stops_with 2 --save trays.csv
+
+# Whatever is wrong with a name, it's 3 for either output and 2 for an input, alone or not.
+ln -s "$long_name" link-to-long
+ln -s missing/out.csv link-to-missing
+ln -s circle/out.csv link-past-circle
+for name in circle circle/out.csv "$long_name" "$long_name/out.csv" missing/out.csv \
+    trays.csv/out.csv link-to-long link-to-missing link-past-circle here; do
+  stops_with 3 --account "$name"
+  stops_with 3 --account "$name" --save new.csv
+  stops_with 3 --save "$name"
+  stops_with 3 --save "$name" --account other.csv
+
+  for outputs in "" "--save new.csv" "--account new.csv" "--save out.csv --account new.csv"; do
+    code=0
+    "$PROGRAM" tariff.json "$name" changes.csv $outputs || code=$?
+    [ "$code" = 2 ]
+  done
+done
