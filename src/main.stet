@@ -62,13 +62,23 @@ fn amend_files(options: Options) -> (Amendment, Account?) {
   }
 }
 
+fn input_paths(options: Options) -> List<Path> {
+  [options.tariff.path(), options.trays.path(), options.changes.path()]
+}
+
+fn can_look_for_inputs(options: Options) -> Bool {
+  for input in input_paths(options) {
+    _ = io.stat(input) catch _ { return false }
+  }
+
+  true
+}
+
 // An input is never replaced. It's the record of what was paid for, and a second run on the
 // repacked trays would add the same pages again.
 fn would_replace_input(options: Options, output: cli.File?) -> Bool {
   out = output else return false
-  [options.tariff.path(), options.trays.path(), options.changes.path()].any(
-    input => io.is_same_file(input, out.path())
-  )
+  input_paths(options).any(input => io.is_same_file(input, out.path()))
 }
 
 // `is_same_file` only knows files that exist. Two paths that are each within the other lead to the
@@ -107,9 +117,8 @@ fn main() -> u8 {
   }
 
   clash = output_clash(options) catch e {
-    // An account that can't even be looked for can't be written.
-    is_account = options.account?.path().display() == e.path
-    return io.report(if is_account { 3 } else { 2 }, "amend-mailing: {e}")
+    // An output that can't even be looked for can't be written.
+    return io.report(if can_look_for_inputs(options) { 3 } else { 2 }, "amend-mailing: {e}")
   }
 
   if clash is some(reason) { return cli.report(cli.invalid("amend-mailing", reason)) }
