@@ -6,6 +6,7 @@ import json, os, resource, subprocess
 SLOWEST = 3  # A run may take this many times as long as the one with a small tariff.
 CODES = [f"{at:05}" for at in range(5000)]
 OUTPUTS = ["--save", "out.csv", "--account", "account.csv"]
+ENDING = ["Already paid 871,600.00", "Refund 0.59"]
 
 with open(os.path.join(os.path.dirname(__file__), "../example/tariff.json")) as file:
     EXAMPLE = json.load(file)
@@ -33,13 +34,13 @@ def run(tariff, options):
     return seconds, [" ".join(line.split()) for line in report.splitlines()[-2:]]
 
 
-def compare(tariffs, options, ending):
+def compare(tariffs, options):
     baseline, printed = run(tariff_with(lambda _: "5-digit"), options)
-    assert printed == ending, printed
+    assert printed == ENDING, printed
     for name, tariff in tariffs.items():
         seconds, printed = run(tariff, options)
         print(name, *options, f"took {seconds:.1f} s, against {baseline:.1f} s", flush=True)
-        assert printed == ending, printed
+        assert printed == ENDING, printed
         assert seconds < SLOWEST * baseline
 
 
@@ -52,4 +53,19 @@ with open("changes.csv", "w") as file:
 
 own_levels = {"a level for each area": tariff_with(lambda code: code)}
 for options in [], OUTPUTS:
-    compare(own_levels, options, ["Already paid 871,600.00", "Refund 0.59"])
+    compare(own_levels, options)
+
+# None of the tariff's other lists may be searched from end to end for each letter, either.
+small = tariff_with(lambda _: "5-digit")
+more_levels = [{**small["levels"][1], "name": f"unused {code}"} for code in CODES]
+more_steps = [(at + 1) / 1000 for at in range(5000)]
+more_codes = [{**area, "codes": [f"{area['name']}-{at:04}" for at in range(10)] + area["codes"]}
+              for area in small["areas"][1:]]
+compare({
+    "levels that aren't used": {**small, "levels": more_levels + small["levels"]},
+    "thousands of weight steps": {
+        **small, "weight_steps": more_steps + small["weight_steps"],
+        "levels": [{**level, "prices": [0.5] * len(more_steps) + level["prices"]}
+                   for level in small["levels"]]},
+    "many codes": {**small, "areas": small["areas"][:1] + more_codes},
+}, OUTPUTS)
