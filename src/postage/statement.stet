@@ -112,9 +112,10 @@ internal fn statement_of(tariff: Tariff, trays: [Tray]) -> Statement {
   claim succeeds == (total_postage(tariff, trays) <= Int.max_value())
   claim if succeeds { is_statement_of(result, tariff, trays) }
 
-  var lines = List<Line>(), total: Money = 0
+  var lines = List<Line>(), positions = Map<Rate, Int>(), total: Money = 0
   for done, tray in trays {
     invariant total >= 0 and adds_up(lines, total) and have_levels(tariff, lines)
+    invariant are_positions(positions, lines)
     invariant total.units == total_postage(tariff, trays[..done])
     invariant every rate: Rate {
       letters_charged(lines, rate) == trays[..done].sum(other => letters_at(tariff, other, rate))
@@ -122,14 +123,11 @@ internal fn statement_of(tariff: Tariff, trays: [Tray]) -> Statement {
 
     invariant lines.sum(line => line.letters) == trays[..done].sum(other => other.letters.size)
 
-    charge_tray(tariff, tray, edit lines, edit total)
+    charge_tray(tariff, tray, edit lines, edit positions, edit total)
   }
 
   lines.sort_by(
-    line => (
-      tariff.levels.find_where(level => level.name == line.rate.level) else panic("a known level"),
-      line.rate.up_to,
-    )
+    line => (tariff.position_of(line.rate.level) else panic("a known level"), line.rate.up_to)
   )
   postage = Payment.from_decimal(total, :half_up) else panic("rounding leaves fewer digits")
   Statement { lines, total, postage }
@@ -141,12 +139,24 @@ spec fn have_levels(tariff: Tariff, lines: [Line]) -> Bool {
   }
 }
 
-fn charge_tray(tariff: Tariff, tray: Tray, edit lines: List<Line>, edit total: Money) {
+// Just the lines' rates are there, each with its place in the list.
+spec fn are_positions(positions: Map<Rate, Int>, lines: [Line]) -> Bool {
+  (every at, line in lines { positions.get(line.rate) == at })
+    and every rate, at in positions { 0 <= at < lines.size and lines[at].rate == rate }
+}
+
+fn charge_tray(
+  tariff: Tariff,
+  tray: Tray,
+  edit lines: List<Line>,
+  edit positions: Map<Rate, Int>,
+  edit total: Money,
+) {
   proved require total >= 0 and adds_up(lines, total) and has_rates(tariff, tray)
-  proved require have_levels(tariff, lines)
+  proved require have_levels(tariff, lines) and are_positions(positions, lines)
   proved require lines.sum(line => line.letters) + tray.letters.size <= Int.max_value()
   claim never panics
-  claim have_levels(tariff, lines)
+  claim have_levels(tariff, lines) and are_positions(positions, lines)
   claim succeeds == ((old total).units + tray_postage(tariff, tray) <= Int.max_value())
   claim if succeeds {
     every rate: Rate {
@@ -165,6 +175,7 @@ fn charge_tray(tariff: Tariff, tray: Tray, edit lines: List<Line>, edit total: M
 
   for done, letter in tray.letters {
     invariant total >= 0 and adds_up(lines, total) and have_levels(tariff, lines)
+    invariant are_positions(positions, lines)
     invariant total.units
       == (old total).units + tray.letters[..done].sum(charged => price_in(tariff, tray, charged))
     invariant lines.sum(line => line.letters) == (old lines).sum(line => line.letters) + done
@@ -177,11 +188,12 @@ fn charge_tray(tariff: Tariff, tray: Tray, edit lines: List<Line>, edit total: M
 
     rate = tariff.rate_of(tray.area, letter.weight) else panic("a checked letter has a rate")
     total = total.checked_add(rate.price) else fail PostageTooLarge {}
-    if lines.find_where(line => line.rate == rate) is some(at) {
+    if positions.get(rate) is some(at) {
       prove every line in lines { line.amount >= 0 }
       lines[at].letters += 1
       lines[at].amount += rate.price
     } else {
+      positions[rate] = lines.size
       lines.push(Line { rate, letters: 1, amount: rate.price })
     }
   }

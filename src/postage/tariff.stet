@@ -67,11 +67,19 @@ pub type Tariff {
   pub readonly levels: List<Level>,
   pub readonly hierarchy: Hierarchy,
   pub readonly withdrawal_fee_percent: Percent,
+  level_positions: Map<Text, Int>,
 }
   claim every at in 1..@weight_steps.size { @weight_steps[at - 1] < @weight_steps[at] }
   claim @levels.all_distinct(level => level.name)
   claim every level in @levels { level.prices.size == @weight_steps.size }
   claim every area in @hierarchy.listed { has_level(@levels, area) }
+  claim are_positions(@level_positions, @levels)
+
+// Just the levels' names are there, each with its place in the list.
+spec fn are_positions(positions: Map<Text, Int>, levels: [Level]) -> Bool {
+  (every at, level in levels { positions.get(level.name) == at })
+    and every name, at in positions { 0 <= at < levels.size and levels[at].name == name }
+}
 
 // The area's level is listed, and takes even one letter if there's no broader area.
 pub spec fn has_level(levels: [Level], area: Area) -> Bool {
@@ -118,22 +126,23 @@ pub fn Tariff.new(terms: Terms) -> Tariff {
     if steps[at - 1] >= steps[at] { fail TariffProblem.bad_weight_steps }
   }
 
-  var minimums = Map<Text, Count>()
+  var level_positions = Map<Text, Int>()
   for done, level in terms.levels {
-    invariant every name, least in minimums {
-      any known in terms.levels[..done] { known.name == name and known.minimum == least }
-    }
+    invariant are_positions(level_positions, terms.levels[..done])
 
-    if minimums.has(level.name) { fail TariffProblem.repeated_level(level.name) }
+    if level_positions.has(level.name) { fail TariffProblem.repeated_level(level.name) }
     if level.prices.size != steps.size { fail TariffProblem.wrong_price_count(level.name) }
-    minimums[level.name] = level.minimum
+    level_positions[level.name] = done
   }
 
   for area in terms.areas {
-    minimum = minimums.get(area.level) else fail TariffProblem.unknown_level(area.name, area.level)
+    at = level_positions.get(area.level)
+      else fail TariffProblem.unknown_level(area.name, area.level)
 
     // Otherwise a group could be too small for every tray that serves it.
-    if area.parent is none and minimum > 1 { fail TariffProblem.no_fallback(area.name) }
+    if area.parent is none and terms.levels[at].minimum > 1 {
+      fail TariffProblem.no_fallback(area.name)
+    }
   }
 
   characters = terms.code_characters.bytes
@@ -148,7 +157,16 @@ pub fn Tariff.new(terms: Terms) -> Tariff {
     levels: terms.levels,
     hierarchy: Hierarchy(terms.areas, ascii_set_where(c => characters.has(c))),
     withdrawal_fee_percent: terms.withdrawal_fee_percent,
+    level_positions,
   }
+}
+
+// Returns a level's place in `levels`, or none if there's no such level.
+internal fn Tariff.position_of(self, name: Str) -> Int? {
+  claim (result is not none) == any level in @levels { level.name == name }
+  claim if result is some(at) { 0 <= at < @levels.size and @levels[at].name == name }
+
+  @level_positions.get(name)
 }
 
 // Returns the sort level of a tray with this label, or none if there's no such area.
@@ -161,7 +179,7 @@ pub fn Tariff.level_of(self, area: Str) -> read Level? {
   }
 
   name = (try @hierarchy.get(area)).level
-  @levels.first_where(level => level.name == name)
+  @levels[try @position_of(name)]
 }
 
 // Returns the position of the lightest step that allows this weight, or none if it's above them
@@ -174,7 +192,8 @@ pub fn Tariff.step_of(self, weight: Weight) -> Int? {
       and every lighter in 0..step { weight > @weight_steps[lighter] }
   }
 
-  @weight_steps.find_where(limit => weight <= limit)
+  step = @weight_steps.partition_point(limit => limit < weight)
+  if step < @weight_steps.size { step } else { none }
 }
 
 // A letter can be mailed if it has a price, and an empty tray can hold it.
