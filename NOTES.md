@@ -1,11 +1,9 @@
 # Notes
 
 ## Open questions about the spec
-- With `--paid` and `--account`, should "Why the postage changed" get a line for the receipt? The
-  amount is meant to replace what was paid throughout the report, but in that table's total, the
-  difference could only go into `rounding`, against rule 14. So for now the table goes by the tray
-  list. With `--paid 8.50`, the example's total stays 0.3600, 0.16 is due, and the report's last
-  sentence gives the other 0.20.
+- Should rule 13 also cover an area whose letters don't all weigh the same? One extra page there can
+  still cost two short trays a discount that loans would keep. It's left so, since the owner asked
+  that mailings outside the rule keep their answers.
 
 ## Rules that must always hold
 1. Every letter that wasn't withdrawn is in exactly one tray, with its changes made, and no other
@@ -88,7 +86,9 @@ Money and files:
 - A file that's cut short, or changes that are run twice, needn't be noticed.
 - `--save` and `--account` refuse to replace an input file, or to name the same file as each other.
 - The account is written first, then the saved list, then the report. A failure stops the rest, and
-  leaves what was already written.
+  leaves what was already written. If either output's name can't even be looked up, neither is
+  written.
 - The account's tables in the report put commas in large numbers, as the statement does.
+- "Why the postage changed" goes by the tray list, and has no line for the receipt.
 - The heading "Repacking by tray" stays when repacking changed no price.
 - An account is refused if a line of its tables is too large to add up, at over 900 trillion.

@@ -21,11 +21,19 @@ such as "The tray list comes to 8.30, which is 0.20 less than was paid." The amo
 
 The command exits with 1 if the input is refused, 2 for a wrong argument or a file that can't be
 read, and 3 if the results can't be written. Giving an option twice is a wrong argument.
-A million letters take about 2 seconds, or about 5 if every one changes.
+A million letters take about 2 seconds, or about 5 if every one changes, even with thousands of
+levels.
 
 The files have no totals and no record of earlier changes, so the command has two limits:
 - It may not notice a file that's cut short. A last weight of 25 that's cut to 2 is believed.
 - It may not notice changes that are run twice. On the saved list, their pages are added again.
+
+It has these limits too:
+- The saved list has only its five columns.
+- The report is lost if it's redirected to an output's file.
+- Ids that merely look alike are accepted.
+- Ids are written exactly, even if a spreadsheet would take one as a formula.
+- Hundreds of thousands of tiny trays for one area can take a minute.
 
 Each row of the tray list and the changes has to be on one line. A file is refused if any cell has a
 line feed or a carriage return in it, even in the header or a column that isn't read, so a note of
@@ -209,6 +217,7 @@ build whose proofs weren't run, where a wrong answer would panic.
 - That a fee alters no instruction, tray, statement or row, and that it's 0 when it's left out.
 - Reading the amount that `--paid` gives, and that a receipt alters nothing in the account.
 - That `--save` and `--account` never replace an input or each other's file.
-- The time that a repacking or an account takes. [REVIEWS.md](REVIEWS.md) has a slow case.
+- The exit codes, and that a repeated option is refused.
+- The time that a repacking or an account takes, with a small tariff or a large one.
 - That each other kind of bad tariff is refused, the reason that a refusal gives, and the order of a
   statement's lines.
