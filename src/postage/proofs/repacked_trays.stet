@@ -56,6 +56,8 @@ proof fn placing_packs(finished: [Labeled], stations: Stations, edited: [Tray], 
   claim is_packing(finished, edited, tariff)
 
   counts_every_letter(edited)
+
+  // No tray is used twice, since none was listed twice.
   prove every id: Name {
     packed_in(finished, id) <= edited.count(tray => tray.id == id) <= 1
   }
