@@ -694,3 +694,54 @@ test "each option may be given once, beside the others" with scenarios {
     expect read_file("a") is not none and read_file("b") == example_account
   })
 }
+
+test "withdrawing every letter refunds it all, and saves a list that has no rows" with scenarios {
+  with_example(() => {
+    rows = List.filled_by(14, at => "L{(at + 1).zero_pad(2)},withdraw,\n")
+    write_file("changes.csv", "letter,change,detail\n{rows.join("")}")
+    expect run_command("{inputs} --save repacked.csv").stdout.ends_with("""
+      15. Remove the empty tray T1.
+      16. Remove the empty tray T2.
+      17. Remove the empty tray T3.
+
+      Amended postage statement
+      Level  Weight up to  Letters  Price  Amount
+      Total                      0         0.0000
+
+      Amended postage  0.00
+      Already paid     8.30
+      Refund           8.30
+
+      """)
+    expect read_file("repacked.csv") == "tray,area,letter,postal_code,weight\n"
+
+    use_saved_list()
+    expect run_with_changes("").stdout.ends_with("Nothing due      0.00\n")
+  })
+}
+
+test "a tray list may have a byte order mark, and its columns in any order" with scenarios {
+  rows = trays_csv.lines()[1..].map(row => "{row.split(',').list().reversed().join(",")},x\n")
+  with_example(() => {
+    expect run_command("{inputs} --save example.csv").exit_code == 0
+
+    write_file("trays.csv", "\u{feff}weight,postal_code,letter,area,tray,note\n{rows.join("")}")
+    expect run_command("{inputs} --save repacked.csv") == CommandResult { stdout: example_report }
+    expect read_file("repacked.csv") == read_file("example.csv")
+  })
+}
+
+test "a tray below its minimum is refused, even if the changes would put it right" with scenarios {
+  with_example(() => {
+    write_file("trays.csv", trays_csv.replace("T1,20001,L01,20001,20\n", ""))
+    expect run_with_changes("L09,readdress,20001\n")
+      == error_result(1, "tray T1 needs 4 letters for its rate, but has 3")
+  })
+}
+
+test "if the trays can't be saved, the account has already been written" with scenarios {
+  with_example(() => {
+    result = run_command("{inputs} --account a.csv --save missing/out.csv")
+    expect result.exit_code == 3 and result.stdout == "" and read_file("a.csv") == example_account
+  })
+}

@@ -5,7 +5,7 @@ import ./amendment { Amendment, amend }
 import ./areas { Name }
 import ./changes { Change }
 import ./mailing { Tray }
-import ./samples { readdress, tray, withdraw }
+import ./samples { add_pages, readdress, tray, withdraw }
 import ./tariff { Capacity, Count, Mass, Money, Tariff, Terms }
 
 const tariff_json: Str = embed "../../example/tariff.json"
@@ -203,4 +203,41 @@ test "neither a readdressed letter nor an emptied tray stops two short trays fro
   changes = withdrawn.map(letter => withdraw(letter.id)) + [readdress("F1", "20001")]
   expect sizes(amend(example_tariff(150, tray_of_200), trays, changes))
     == ["A 20001: 150", "B 20001: 150", "C 20001: 150", "D 20001: 171", "F 22201: 150"]
+}
+
+test "one extra page takes an area outside rule 13, and one short tray fills the other" {
+  trays = ["A", "B"].map(id => tray(id, "20001", 150, "20001"))
+    + ["C", "D"].map(id => tray(id, "20001", 200, "20001"))
+  withdrawn = trays[0].letters[..40] + trays[1].letters[..40]
+  changes = withdrawn.map(letter => withdraw(letter.id)) + [add_pages("C1", 1)]
+  amendment = amend(example_tariff(150, tray_of_200), trays, changes)
+  expect sizes(amendment) == ["A 20001: 200", "B mixed: 20", "C 20001: 200", "D 20001: 200"]
+  expect amendment.settlement == :refund(43.70)
+}
+
+// The example's own tariff has a minimum of 4, and room for 6 letters in a tray.
+fn amend_at_example_rates(trays: [Tray], changes: [Change]) -> Amendment {
+  amend(Tariff(json.decode_strict<Terms>(tariff_json)), trays, changes)
+}
+
+test "an undersized tray doesn't move to a narrower one that has room" {
+  trays = [tray("A", "200", 4, "20001"), tray("B", "20001", 4, "20001")]
+  amendment = amend_at_example_rates(trays, [withdraw("A1")])
+  expect amendment.instructions == [:withdraw("A", "A1"), :relabel("A", "200", "mixed")]
+  expect amendment.already_paid == 4.94 and amendment.settlement == :refund(0.23)
+}
+
+test "a tray borrows nothing from a broader one, even if its letters would do" {
+  trays = [tray("A", "20001", 4, "20001"), tray("B", "mixed", 2, "20001")]
+  amendment = amend_at_example_rates(trays, [withdraw("A1")])
+  expect amendment.instructions == [:withdraw("A", "A1"), :move_rest("A", "B", 3), :retire("A")]
+  expect amendment.already_paid == 3.93 and amendment.settlement == :refund(0.03)
+}
+
+test "a changed letter can be lent, though its tray still serves it" {
+  trays = [tray("A", "20001", 4, "20001"), tray("B", "20001", 5, "20001")]
+  amendment = amend_at_example_rates(trays, [withdraw("A1"), readdress("B5", "20001")])
+  expect amendment.instructions
+    == [:withdraw("A", "A1"), :readdress("B", "B5", "20001"), :move("B", "A", ["B5"])]
+  expect amendment.already_paid == 5.34 and amendment.settlement == :refund(0.60)
 }
