@@ -1,28 +1,10 @@
-// These tests run the real main on a simulated machine, which starts with the files in example/.
 import random
 import tasks
 import server/scenarios { CommandResult, check_all_or_nothing, read_file, run_command, write_file }
-
-const tariff_json: Str = embed "../example/tariff.json"
-const trays_csv: Str = embed "../example/trays.csv"
-const changes_csv: Str = embed "../example/changes.csv"
-const example_report: Str = embed "../example/report.txt"
-const example_account: Str = embed "../example/account.csv"
-
-const inputs = "tariff.json trays.csv changes.csv"
-
-fn with_example(scene: fn()) {
-  files = [("tariff.json", tariff_json), ("trays.csv", trays_csv), ("changes.csv", changes_csv)]
-  scenarios.run(main, autostart: false, files: files.map(x => (x.0, x.1.bytes)), scene)
-}
-
-fn run_with_changes(rows: Str) -> CommandResult {
-  write_file("changes.csv", "letter,change,detail\n{rows}")
-  run_command(inputs)
-}
-
-fn error_result(exit_code: u8, message: Str) -> CommandResult {
-  CommandResult { exit_code, stderr: "amend-mailing: {message}\n" }
+import ./scenes/helpers {
+  both_outputs, changes_csv, error_result, example_account, example_report, inputs, refusal_of,
+  run_with_account, run_with_changes, stops_with, tariff_json, trays_csv, use_saved_list,
+  with_example, withdrawals, write_changes, write_tariff_with,
 }
 
 // L10 has been moved to a new tray, and the difference is due.
@@ -105,14 +87,9 @@ test "a ? stands for a digit after whatever a code spells out" with scenarios {
   })
 }
 
-fn write_code_characters(characters: Str) {
-  field = "\"code_characters\": {json.quote(characters)}, "
-  write_file("tariff.json", tariff_json.replace(`"areas"`, field + `"areas"`))
-}
-
 test "a tariff may say which characters a ? stands for" with scenarios {
   with_example(() => {
-    write_code_characters("0123456789ABK")
+    write_tariff_with("code_characters", json.quote("0123456789ABK"))
     expect goes_at_full_rate(run_with_changes("L10,readdress,K1A0B\n"))
     expect run_with_changes("L10,readdress,k1a0b\n")
       == error_result(1, "letter L10 is readdressed to k1a0b, which no area serves")
@@ -123,7 +100,7 @@ test "a tariff with bad code characters is refused" with scenarios {
   characters = each("", "0123456789?")
   reason = "code_characters can't be empty, and must be ASCII, with no ? and no control character"
   with_example(() => {
-    write_code_characters(characters)
+    write_tariff_with("code_characters", json.quote(characters))
     expect run_command(inputs) == error_result(1, "tariff.json: {reason}")
   })
 }
@@ -147,8 +124,8 @@ test "the saved trays can be amended again, from the postage that was settled" w
   with_example(() => {
     expect run_command("{inputs} --save repacked.csv") == CommandResult { stdout: example_report }
 
-    write_file("later.csv", "letter,change,detail\nL07,withdraw,\n")
-    output = run_command("tariff.json repacked.csv later.csv").stdout
+    use_saved_list()
+    output = run_with_changes("L07,withdraw,\n").stdout
     expect output.contains("1. In tray new-1, withdraw L07.\n")
     expect output.ends_with("Already paid     8.66\nRefund           0.78\n")
   })
@@ -156,20 +133,15 @@ test "the saved trays can be amended again, from the postage that was settled" w
 
 test "an input is never replaced, and a refused run saves nothing" with scenarios {
   with_example(() => {
-    expect run_command("{inputs} --save ./trays.csv").exit_code == 2
-    expect read_file("trays.csv") == trays_csv
+    expect stops_with(2, "--save ./trays.csv").contains("--save is one of the inputs")
 
-    write_file("changes.csv", "letter,change,detail\nL99,withdraw,\n")
-    expect run_command("{inputs} --save repacked.csv").exit_code == 1
-    expect read_file("repacked.csv") is none
+    write_changes("L99,withdraw,\n")
+    _ = stops_with(1, "--save repacked.csv")
   })
 }
 
 test "if the trays can't be saved, there's no report, and it exits with 3" with scenarios {
-  with_example(() => {
-    result = run_command("{inputs} --save missing/repacked.csv")
-    expect result.exit_code == 3 and result.stdout == ""
-  })
+  with_example(() => { _ = stops_with(3, "--save missing/repacked.csv") })
 }
 
 test "whatever fails, the saved tray list is the old one or the new one" with scenarios {
@@ -177,16 +149,6 @@ test "whatever fails, the saved tray list is the old one or the new one" with sc
     write_file("repacked.csv", "an earlier list")
     check_all_or_nothing("{inputs} --save repacked.csv")
   })
-}
-
-// Checks that the file is refused, and that nothing is printed or saved. Returns the reason.
-fn refusal_of(file: Str) -> Text {
-  result = run_command("{inputs} --save repacked.csv --account account.csv")
-  expect read_file("account.csv") is none
-  expect result.exit_code == 1 and result.stdout == "" and read_file("repacked.csv") is none
-  start = "amend-mailing: {file}: "
-  expect result.stderr.starts_with(start)
-  result.stderr.trim_prefix(start).trim_end()
 }
 
 test "an id with a control character is refused, even if no change names it" with scenarios {
@@ -305,16 +267,12 @@ test "a missing argument exits with 2" with scenarios {
   with_example(() => { expect run_command("tariff.json trays.csv").exit_code == 2 })
 }
 
-fn write_fee(percent: Str) {
-  field = "\"withdrawal_fee_percent\": {percent}, "
-  write_file("tariff.json", tariff_json.replace(`"areas"`, field + `"areas"`))
-}
+fn withdraw_all_but_t2() -> Text { withdrawals([1, 2, 3, 4, 9, 10, 11, 12, 13, 14]) }
 
 test "the fee follows the amended postage, and comes out of the refund" with scenarios {
   with_example(() => {
-    write_fee("50")
-    rows = [1, 2, 3, 4, 9, 10, 11, 12, 13, 14].map(n => "L{n.zero_pad(2)},withdraw,\n")
-    expect run_with_changes(rows.join("")).stdout.ends_with("""
+    write_tariff_with("withdrawal_fee_percent", "50")
+    expect run_with_changes(withdraw_all_but_t2()).stdout.ends_with("""
       Total                        4          2.3720
 
       Amended postage  2.37
@@ -329,7 +287,7 @@ test "the fee follows the amended postage, and comes out of the refund" with sce
 test "a fee that comes to 0.00 has no line" with scenarios {
   percent = each("0", "0.84")
   with_example(() => {
-    write_fee(percent)
+    write_tariff_with("withdrawal_fee_percent", percent)
     expect run_with_changes("L02,withdraw,\n").stdout
       .ends_with("Amended postage  8.27\nAlready paid     8.30\nRefund           0.03\n")
   })
@@ -338,7 +296,7 @@ test "a fee that comes to 0.00 has no line" with scenarios {
 test "a fee can turn a refund into a balance due" with scenarios {
   percent = each("12.5", `"12.5"`)
   with_example(() => {
-    write_fee(percent)
+    write_tariff_with("withdrawal_fee_percent", percent)
     expect run_with_changes("L02,withdraw,\n").stdout
       .ends_with("Withdrawal fee   0.07\nAlready paid     8.30\nBalance due      0.04\n")
   })
@@ -348,7 +306,7 @@ test "a fee has to be a number from 0 to 100, with up to two decimal places" wit
   percent =
     each("-1", "-0.01", "100.01", "2.555", "1e30", "null", "true", `"half"`, `"101"`, "[50]")
   with_example(() => {
-    write_fee(percent)
+    write_tariff_with("withdrawal_fee_percent", percent)
     expect refusal_of("tariff.json").contains("withdrawal_fee_percent")
   })
 }
@@ -377,23 +335,9 @@ test "the example's account is written, and its tables follow the statement" wit
   })
 }
 
-// Returns the report, and the rows that follow the account's header.
-fn run_with_account(changes: Str) -> (Text, List<Text>) {
-  write_file("changes.csv", "letter,change,detail\n{changes}")
-  result = run_command("{inputs} --account account.csv --save repacked.csv")
-  expect result.exit_code == 0
-  written = read_file("account.csv") else panic("there's an account")
-  expect written.starts_with("letter,tray,new_tray,cause,old_price,new_price,amount\n")
-  (result.stdout, written.lines()[1..].map(line => Text(line)))
-}
-
-fn use_saved_list() {
-  write_file("trays.csv", read_file("repacked.csv") else panic("it was saved"))
-}
-
 test "a later amendment is accounted for from the saved list's prices" with scenarios {
   with_example(() => {
-    expect run_command("{inputs} --account account.csv --save repacked.csv").exit_code == 0
+    expect run_command("{inputs} {both_outputs}").exit_code == 0
     use_saved_list()
     (output, rows) = run_with_account(
       "L01,readdress,20002\nL05,readdress,22201\nL06,add_pages,1\nL03,withdraw,\nL04,withdraw,\n"
@@ -432,7 +376,7 @@ test "a withdrawn letter has one row, and its fee is in no table and isn't charg
   (percent, fee, settlement) =
     each(("50", "0.30", "Refund           0.29"), ("100", "0.59", "Nothing due      0.00"))
   with_example(() => {
-    write_fee(percent)
+    write_tariff_with("withdrawal_fee_percent", percent)
     (output, rows) = run_with_account("L10,add_pages,1\nL10,withdraw,\nL10,withdraw,\n")
     expect rows == ["L10,T3,,withdrawn,0.5930,0.0000,-0.5930"]
     expect output.ends_with("""
@@ -457,11 +401,11 @@ test "a withdrawn letter has one row, and its fee is in no table and isn't charg
 
 test "a fee alters nothing but the report's last lines" with scenarios {
   with_example(() => {
-    write_fee("0")
+    write_tariff_with("withdrawal_fee_percent", "0")
     (free, free_rows) = run_with_account("L02,withdraw,\n")
     saved = read_file("repacked.csv")
 
-    write_fee("12.5")
+    write_tariff_with("withdrawal_fee_percent", "12.5")
     (charged, rows) = run_with_account("L02,withdraw,\n")
     expect rows == free_rows and read_file("repacked.csv") == saved
     expect charged.cut_text("Withdrawal fee").0 == free.cut_text("Already paid").0
@@ -469,12 +413,10 @@ test "a fee alters nothing but the report's last lines" with scenarios {
 }
 
 test "the account never replaces an input" with scenarios {
-  (file, text) =
-    each(("tariff.json", tariff_json), ("trays.csv", trays_csv), ("changes.csv", changes_csv))
+  file = each("tariff.json", "trays.csv", "changes.csv")
   with_example(() => {
-    result = run_command("{inputs} --save out.csv --account ./{file}")
-    expect result.exit_code == 2 and result.stderr.contains("--account is one of the inputs")
-    expect result.stdout == "" and read_file(file) == text and read_file("out.csv") is none
+    expect stops_with(2, "--save repacked.csv --account ./{file}")
+      .contains("--account is one of the inputs")
   })
 }
 
@@ -482,27 +424,23 @@ test "the account and the saved list can't be one file, even one that doesn't ex
     with scenarios {
   earlier: Text? = each(none, "an earlier list")
   with_example(() => {
-    if earlier is some(text) { write_file("out.csv", text) }
-    result = run_command("{inputs} --save out.csv --account ./out.csv")
-    expect result.exit_code == 2 and result.stderr.contains("--account is the same file as --save")
-    expect result.stdout == "" and read_file("out.csv") == earlier
+    if earlier is some(text) { write_file("repacked.csv", text) }
+    expect stops_with(2, "--save repacked.csv --account ./repacked.csv")
+      .contains("--account is the same file as --save")
   })
 }
 
 test "a refused change writes no account" with scenarios {
   with_example(() => {
-    write_file("changes.csv", "letter,change,detail\nL99,withdraw,\n")
-    expect run_command("{inputs} --account account.csv")
-      == error_result(1, "letter L99 isn't in any tray")
-    expect read_file("account.csv") is none
+    write_changes("L99,withdraw,\n")
+    expect stops_with(1, "--account account.csv") == "amend-mailing: letter L99 isn't in any tray\n"
   })
 }
 
 test "if the account can't be written, there's no report or saved list, and it exits with 3"
     with scenarios {
   with_example(() => {
-    result = run_command("{inputs} --account missing/account.csv{each("", " --save out.csv")}")
-    expect result.exit_code == 3 and result.stdout == "" and read_file("out.csv") is none
+    _ = stops_with(3, "--account missing/account.csv{each("", " --save repacked.csv")}")
   })
 }
 
@@ -570,9 +508,8 @@ test "so has a large tray list's postage" with scenarios {
 
 test "a receipt doesn't alter the fee" with scenarios {
   with_example(() => {
-    write_fee("50")
-    rows = [1, 2, 3, 4, 9, 10, 11, 12, 13, 14].map(n => "L{n.zero_pad(2)},withdraw,\n")
-    write_file("changes.csv", "letter,change,detail\n{rows.join("")}")
+    write_tariff_with("withdrawal_fee_percent", "50")
+    write_changes(withdraw_all_but_t2())
     expect run_paid("8").stdout.ends_with("""
       Amended postage  2.37
       Withdrawal fee   2.97
@@ -587,7 +524,7 @@ test "a receipt doesn't alter the fee" with scenarios {
 
 test "a receipt is settled even if there are no changes" with scenarios {
   with_example(() => {
-    write_file("changes.csv", "letter,change,detail\n")
+    write_changes("")
     output = run_paid("8.29").stdout
     expect output.contains("There is nothing to do.\n")
     expect output.ends_with(
@@ -598,13 +535,12 @@ test "a receipt is settled even if there are no changes" with scenarios {
 
 test "a receipt isn't saved, so a later amendment goes by its own tray list" with scenarios {
   with_example(() => {
-    expect run_command("{inputs} --save repacked.csv").exit_code == 0
-    expect run_command("{inputs} --paid 8.50 --save out.csv").exit_code == 0
-    expect read_file("out.csv") == read_file("repacked.csv")
+    expect run_command("{inputs} --save listed.csv").exit_code == 0
+    expect run_command("{inputs} --paid 8.50 --save repacked.csv").exit_code == 0
+    expect read_file("repacked.csv") == read_file("listed.csv")
 
-    write_file("later.csv", "letter,change,detail\n")
-    expect run_command("tariff.json out.csv later.csv").stdout
-      .ends_with("Already paid     8.66\nNothing due      0.00\n")
+    use_saved_list()
+    expect run_with_changes("").stdout.ends_with("Already paid     8.66\nNothing due      0.00\n")
   })
 }
 
@@ -625,9 +561,8 @@ test "with a receipt, the account and its tables still go by the tray list" with
 test "a wrong amount exits with 2, and nothing is written" with scenarios {
   amount = each("-1", "+8", "8.305", "8.300", "8.", ".5", "1,000", "1e2", "$8", "1000000000000", "")
   with_example(() => {
-    result = run_command("{inputs} --save out.csv --account account.csv --paid '{amount}'")
-    expect result.exit_code == 2 and result.stderr.contains("must be an amount such as 8, 8.3")
-    expect result.stdout == "" and read_file("out.csv") is none and read_file("account.csv") is none
+    expect stops_with(2, "{both_outputs} --paid '{amount}'")
+      .contains("must be an amount such as 8, 8.3")
   })
 }
 
@@ -675,15 +610,13 @@ test "a repeated option exits with 2, and nothing is written" with scenarios {
     ("--paid 8 --paid 9", "--paid"),
     ("--paid 8 --paid 8", "--paid"),
     ("--paid=8 --paid 9", "--paid"),
-    ("--save a --save b", "--save"),
-    ("--save a --paid 8 --save=a", "--save"),
-    ("--account a --account b", "--account"),
-    ("--account a --save b --account a", "--account"),
+    ("--save repacked.csv --save account.csv", "--save"),
+    ("--save repacked.csv --paid 8 --save=repacked.csv", "--save"),
+    ("--account account.csv --account repacked.csv", "--account"),
+    ("--account account.csv --save repacked.csv --account account.csv", "--account"),
   )
   with_example(() => {
-    result = run_command("{inputs} {options}")
-    expect result.exit_code == 2 and result.stderr.contains("{name} was given twice")
-    expect result.stdout == "" and read_file("a") is none and read_file("b") is none
+    expect stops_with(2, options).contains("{name} was given twice")
   })
 }
 
@@ -697,8 +630,7 @@ test "each option may be given once, beside the others" with scenarios {
 
 test "withdrawing every letter refunds it all, and saves a list that has no rows" with scenarios {
   with_example(() => {
-    rows = List.filled_by(14, at => "L{(at + 1).zero_pad(2)},withdraw,\n")
-    write_file("changes.csv", "letter,change,detail\n{rows.join("")}")
+    write_changes(withdrawals(List.filled_by(14, at => at + 1)))
     expect run_command("{inputs} --save repacked.csv").stdout.ends_with("""
       15. Remove the empty tray T1.
       16. Remove the empty tray T2.
@@ -741,7 +673,7 @@ test "a tray below its minimum is refused, even if the changes would put it righ
 
 test "if the trays can't be saved, the account has already been written" with scenarios {
   with_example(() => {
-    result = run_command("{inputs} --account a.csv --save missing/out.csv")
-    expect result.exit_code == 3 and result.stdout == "" and read_file("a.csv") == example_account
+    _ = stops_with(3, "--account a.csv --save missing/out.csv")
+    expect read_file("a.csv") == example_account
   })
 }
