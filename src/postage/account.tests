@@ -1,12 +1,10 @@
-import json
-import ./generated { Case, crowded_case, random_case }
-import ./plain { areas_serving, rate_for }
+import ./generated { crowded_case, random_case }
+import ./plain { areas_serving, changed, holder, rate_for }
 import ./repricing { Cause }
-import ./rules { changed, holder }
-import ./samples { add_pages, readdress, small_tariff, small_terms, tray, withdraw }
-import ./tariff { Capacity, Terms }
-
-const example_tariff: Str = embed "../../example/tariff.json"
+import ./samples {
+  Case, add_pages, readdress, short_beside_full, small_tariff, small_terms, tray, withdraw,
+}
+import ./tariff { Terms }
 
 fn account_for(tariff: Tariff, trays: [Tray], changes: [Change]) -> Account {
   amend_with_account(tariff, trays, changes).1
@@ -133,26 +131,20 @@ test "a line that can't be added up is refused, even if both statements can be" 
   expect account_for(Tariff(terms), trays, two) fails PostageTooLarge {}
 }
 
-// Tray A is at its minimum of 150, and tray B has 350 letters to spare.
-fn withdraw_from_a(count: Size) -> (Amendment, Account) {
-  var terms = json.decode_strict<Terms>(example_tariff)
-  terms.tray = Capacity { letters: 500, weight: 11000 }
-  terms.withdrawal_fee_percent = 10
-  for edit level in terms.levels[..2] { level.minimum = 150 }
-
-  trays = [tray("A", "20001", 150, "20001"), tray("B", "20001", 500, "20001")]
-  amend_with_account(Tariff(terms), trays, List.filled_by(count, at => withdraw("A{at + 1}")))
+fn amend_with_fee(case: Case) -> (Amendment, Account) {
+  tariff = Tariff(Terms { ..case.terms, withdrawal_fee_percent: 10 })
+  amend_with_account(tariff, case.trays, case.changes)
 }
 
 test "the letters that a tray lends have no rows" {
-  (amendment, account) = withdraw_from_a(75)
+  (amendment, account) = amend_with_fee(short_beside_full(75))
   expect account.rows.size == 75 and account.rows.all(row => row.cause is :withdrawn)
   expect account.rounding == 0.005 and account.repacking_by_tray.is_empty()
   expect amendment.withdrawal_fee == 4.45 and amendment.settlement == :refund(40.02)
 }
 
 test "a tray that loses its discount has a row for each remaining letter" {
-  (amendment, account) = withdraw_from_a(76)
+  (amendment, account) = amend_with_fee(short_beside_full(76))
   expect account.by_cause.map(line => line.letters) == [76, 0, 0, 74]
   expect account.repacking_by_tray
     == [TrayLine { tray: "A", area: "20001", letters: 74, amount: 13.838 }]

@@ -1,25 +1,14 @@
-// How many letters an undersized tray borrows, at the minimums that real mailings have.
-import json
+// When an undersized tray borrows, and how many letters, mostly at the minimums of real mailings.
 import random
 import ./amendment { Amendment, amend }
 import ./areas { Name }
 import ./changes { Change }
 import ./mailing { Tray }
-import ./samples { add_pages, readdress, tray, withdraw }
-import ./tariff { Capacity, Count, Mass, Money, Tariff, Terms }
-
-const tariff_json: Str = embed "../../example/tariff.json"
-
-fn example_tariff(minimum: Count, capacity: Capacity) -> Tariff {
-  var terms = json.decode_strict<Terms>(tariff_json)
-  terms.tray = capacity
-  for edit level in terms.levels[..2] { level.minimum = minimum }
-  Tariff(terms)
+import ./samples {
+  add_pages, example_terms, example_terms_at, readdress, short_beside_full, tray, withdraw,
+  withdraw_from,
 }
-
-fn withdraw_from_a(count: Size) -> List<Change> {
-  List.filled_by(count, at => withdraw("A{at + 1}"))
-}
+import ./tariff { Capacity, Mass, Tariff }
 
 fn sizes(amendment: Amendment) -> List<Text> {
   amendment.trays.map(after => "{after.id} {after.area}: {after.letters.size}")
@@ -32,9 +21,8 @@ fn borrowed_by_a(amendment: Amendment) -> Int {
 }
 
 fn after_withdrawing(count: Size) -> Amendment {
-  tariff = example_tariff(150, Capacity { letters: 500, weight: 11000 })
-  trays = [tray("A", "20001", 150, "20001"), tray("B", "20001", 500, "20001")]
-  amend(tariff, trays, withdraw_from_a(count))
+  case = short_beside_full(count)
+  amend(Tariff(case.terms), case.trays, case.changes)
 }
 
 test "a tray that's 3 short of 150 borrows 3" {
@@ -59,12 +47,12 @@ test "at any minimum, a tray borrows up to half of it, rounded down, and no more
   for minimum in List.filled_by(200, at => 3 + at) + [250, 251, 500, 501, 1000, 1001] {
     // B is full, so A's letters can't join it.
     full = 2 * minimum
-    tariff = example_tariff(minimum, Capacity { letters: full, weight: Mass(20 * full) })
+    tariff = Tariff(example_terms_at(minimum, Capacity { letters: full, weight: Mass(20 * full) }))
     trays = [tray("A", "20001", minimum, "20001"), tray("B", "20001", full, "20001")]
     half = minimum / 2
-    expect sizes(amend(tariff, trays, withdraw_from_a(half)))
+    expect sizes(amend(tariff, trays, withdraw_from("A", half)))
       == ["A 20001: {minimum}", "B 20001: {full - half}"]
-    expect sizes(amend(tariff, trays, withdraw_from_a(half + 1)))
+    expect sizes(amend(tariff, trays, withdraw_from("A", half + 1)))
       == ["A mixed: {minimum - half - 1}", "B 20001: {full}"]
   }
 }
@@ -95,11 +83,11 @@ test "a tray keeps its discount if a loan within the limit would do" (seed: u64)
     List.filled_by(lenders.size, at => tray("B{at}-", area, lenders[at], "20001", Mass(grams)))
   trays.push(tray("A", area, minimum, "20001", Mass(grams)))
   rng.shuffle(edit trays)
-  changes = withdraw_from_a(short).map(change => {
+  changes = withdraw_from("A", short).map(change => {
     if rng.below(4) == 0 { readdress(change.letter, "99999") } else { change }
   })
 
-  amendment = amend(example_tariff(minimum, capacity), trays, changes)
+  amendment = amend(Tariff(example_terms_at(minimum, capacity)), trays, changes)
   if 2 * short <= minimum and short <= spare {
     for after in amendment.trays {
       expect after.area == area or after.letters.all(letter => letter.postal_code == "99999")
@@ -123,8 +111,8 @@ fn two_short_trays(
 ) -> Amendment {
   trays = [tray("A", "20001", 150, "20001"), tray("B", "20001", 150, "20001")]
     + lenders.map(id => tray(id, "20001", 200, "20001"))
-  changes = withdraw_from_a(from_a) + List.filled_by(from_b, at => withdraw("B{at + 1}"))
-  amend(example_tariff(150, capacity), trays, changes)
+  changes = withdraw_from("A", from_a) + withdraw_from("B", from_b)
+  amend(Tariff(example_terms_at(150, capacity)), trays, changes)
 }
 
 test "two trays that are 40 short borrow 40 each" {
@@ -178,7 +166,7 @@ test "groups keep their discount if loans within the limit would do for them all
   for at, short in shortfalls {
     area: Name = if at == 0 and rng.below(2) == 0 { "20001" } else { "200" }
     trays.push(tray("A{at}-", area, minimum, "20001", Mass(grams)))
-    changes.append(List.filled_by(short, letter => withdraw("A{at}-{letter + 1}")))
+    changes.append(withdraw_from("A{at}-", short))
   }
 
   if rng.below(3) == 0 {
@@ -187,7 +175,7 @@ test "groups keep their discount if loans within the limit would do for them all
   }
 
   rng.shuffle(edit trays)
-  for after in amend(example_tariff(minimum, capacity), trays, changes).trays {
+  for after in amend(Tariff(example_terms_at(minimum, capacity)), trays, changes).trays {
     expect after.area == "200" or after.letters.all(letter => letter.id.starts_with("C"))
     if not after.id.starts_with("B") {
       expect 2 * after.letters.count(letter => letter.id.starts_with("B")) <= minimum
@@ -199,44 +187,40 @@ test "neither a readdressed letter nor an emptied tray stops two short trays fro
   trays = ["A", "B", "E"].map(id => tray(id, "20001", 150, "20001"))
     + ["C", "D"].map(id => tray(id, "20001", 200, "20001"))
     + [tray("F", "22201", 151, "22201")]
-  withdrawn = trays[0].letters[..40] + trays[1].letters[..40] + trays[2].letters
-  changes = withdrawn.map(letter => withdraw(letter.id)) + [readdress("F1", "20001")]
-  expect sizes(amend(example_tariff(150, tray_of_200), trays, changes))
+  changes = withdraw_from("A", 40)
+    + withdraw_from("B", 40)
+    + withdraw_from("E", 150)
+    + [readdress("F1", "20001")]
+  expect sizes(amend(Tariff(example_terms_at(150, tray_of_200)), trays, changes))
     == ["A 20001: 150", "B 20001: 150", "C 20001: 150", "D 20001: 171", "F 22201: 150"]
 }
 
 test "one extra page takes an area outside rule 13, and one short tray fills the other" {
   trays = ["A", "B"].map(id => tray(id, "20001", 150, "20001"))
     + ["C", "D"].map(id => tray(id, "20001", 200, "20001"))
-  withdrawn = trays[0].letters[..40] + trays[1].letters[..40]
-  changes = withdrawn.map(letter => withdraw(letter.id)) + [add_pages("C1", 1)]
-  amendment = amend(example_tariff(150, tray_of_200), trays, changes)
+  changes = withdraw_from("A", 40) + withdraw_from("B", 40) + [add_pages("C1", 1)]
+  amendment = amend(Tariff(example_terms_at(150, tray_of_200)), trays, changes)
   expect sizes(amendment) == ["A 20001: 200", "B mixed: 20", "C 20001: 200", "D 20001: 200"]
   expect amendment.settlement == :refund(43.70)
 }
 
-// The example's own tariff has a minimum of 4, and room for 6 letters in a tray.
-fn amend_at_example_rates(trays: [Tray], changes: [Change]) -> Amendment {
-  amend(Tariff(json.decode_strict<Terms>(tariff_json)), trays, changes)
-}
-
 test "an undersized tray doesn't move to a narrower one that has room" {
   trays = [tray("A", "200", 4, "20001"), tray("B", "20001", 4, "20001")]
-  amendment = amend_at_example_rates(trays, [withdraw("A1")])
+  amendment = amend(Tariff(example_terms()), trays, [withdraw("A1")])
   expect amendment.instructions == [:withdraw("A", "A1"), :relabel("A", "200", "mixed")]
   expect amendment.already_paid == 4.94 and amendment.settlement == :refund(0.23)
 }
 
 test "a tray borrows nothing from a broader one, even if its letters would do" {
   trays = [tray("A", "20001", 4, "20001"), tray("B", "mixed", 2, "20001")]
-  amendment = amend_at_example_rates(trays, [withdraw("A1")])
+  amendment = amend(Tariff(example_terms()), trays, [withdraw("A1")])
   expect amendment.instructions == [:withdraw("A", "A1"), :move_rest("A", "B", 3), :retire("A")]
   expect amendment.already_paid == 3.93 and amendment.settlement == :refund(0.03)
 }
 
 test "a changed letter can be lent, though its tray still serves it" {
   trays = [tray("A", "20001", 4, "20001"), tray("B", "20001", 5, "20001")]
-  amendment = amend_at_example_rates(trays, [withdraw("A1"), readdress("B5", "20001")])
+  amendment = amend(Tariff(example_terms()), trays, [withdraw("A1"), readdress("B5", "20001")])
   expect amendment.instructions
     == [:withdraw("A", "A1"), :readdress("B", "B5", "20001"), :move("B", "A", ["B5"])]
   expect amendment.already_paid == 5.34 and amendment.settlement == :refund(0.60)

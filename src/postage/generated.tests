@@ -4,10 +4,8 @@ import ./areas { Area, Name }
 import ./changes { Change }
 import ./mailing { Letter, Tray }
 import ./plain { areas_serving, level_for }
-import ./samples { add_pages, readdress, small_terms, withdraw }
+import ./samples { Case, add_pages, readdress, small_terms, withdraw }
 import ./tariff { Capacity, Level, Mass, Money, Price, Terms }
-
-pub data Case { terms: Terms, trays: List<Tray>, changes: List<Change> }
 
 const sample_codes: List<Text> = ["20001", "20002", "20003", "22201", "22202", "99999"]
 

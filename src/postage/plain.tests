@@ -1,5 +1,8 @@
-// Slow, plain lookups in the terms as staff wrote them. They share no code with the library's.
+// A slow, plain model of the terms and changes as staff wrote them. It shares no code with the
+// library.
 import ./areas { Area }
+import ./mailing { Letter, Tray }
+import ./samples { Case }
 import ./tariff { Level, Rate, Terms, Weight }
 
 fn area_named(terms: Terms, name: Str) -> Area {
@@ -31,4 +34,22 @@ pub fn rate_for(terms: Terms, label: Str, weight: Weight) -> Rate {
   level = level_for(terms, label)
   step = terms.weight_steps.count(limit => limit < weight)
   Rate { level: level.name, up_to: terms.weight_steps[step], price: level.prices[step] }
+}
+
+// Makes the changes one at a time, and returns none if the letter is withdrawn.
+pub fn changed(case: Case, original: Letter) -> Letter? {
+  var letter = copy original
+  for change in case.changes.filter(change => change.letter == original.id) {
+    match change.action {
+      :withdraw => return none
+      :readdress(code) => letter.postal_code = code
+      :add_pages(pages) => letter.weight += case.terms.page_weight * pages
+    }
+  }
+
+  letter
+}
+
+pub fn holder(trays: [Tray], letter: Letter) -> Tray {
+  trays.first_where(tray => tray.letters.has(letter)) else panic("a letter is lost")
 }

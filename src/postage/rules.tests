@@ -1,10 +1,10 @@
 // Tries the spec's rules on random mailings, with none of the library's own lookups or checks.
 import random
 import ./amendment { Amendment, amend }
-import ./generated { Case, crowded_case, mistyped, random_case }
+import ./generated { crowded_case, mistyped, random_case }
 import ./mailing { Letter, Tray }
-import ./plain { areas_serving, level_for, rate_for }
-import ./samples { readdress }
+import ./plain { areas_serving, changed, holder, level_for, rate_for }
+import ./samples { Case, readdress }
 import ./statement { Receipt }
 import ./tariff { Hundredths, Money, Percent, Rate, Tariff, Terms }
 
@@ -15,24 +15,6 @@ fn amended_trays(case: Case) -> List<Tray> {
 fn is_accepted(case: Case) -> Bool {
   _ = amended_trays(case) catch _ { return false }
   true
-}
-
-// Makes the changes one at a time, and returns none if the letter is withdrawn.
-pub fn changed(case: Case, original: Letter) -> Letter? {
-  var letter = copy original
-  for change in case.changes.filter(change => change.letter == original.id) {
-    match change.action {
-      :withdraw => return none
-      :readdress(code) => letter.postal_code = code
-      :add_pages(pages) => letter.weight += case.terms.page_weight * pages
-    }
-  }
-
-  letter
-}
-
-pub fn holder(trays: [Tray], letter: Letter) -> Tray {
-  trays.first_where(tray => tray.letters.has(letter)) else panic("a letter is lost")
 }
 
 fn can_hold(terms: Terms, letters: [Letter]) -> Bool {

@@ -1,8 +1,11 @@
-// A small tariff, and short ways to write trays and changes, which the tests share.
+// The tariffs, and the short ways to write trays and changes, that the tests share.
+import json
 import ./areas { Area, Name }
 import ./changes { Change }
 import ./mailing { Letter, Tray }
 import ./tariff { Capacity, Count, Level, Tariff, Terms, Weight }
+
+pub data Case { terms: Terms, trays: List<Tray>, changes: List<Change> }
 
 // A tray holds 6 letters or 200 grams, and needs 4 letters for a discount.
 //
@@ -31,6 +34,27 @@ pub fn small_terms() -> Terms {
 
 pub fn small_tariff() -> Tariff { Tariff(small_terms()) }
 
+const example_json: Str = embed "../../example/tariff.json"
+
+// A tray holds 6 letters or 150 grams, and needs 4 letters for a discount.
+pub fn example_terms() -> Terms { json.decode_strict<Terms>(example_json) }
+
+// The example's areas and prices, with another minimum for both discounts and another size of tray.
+pub fn example_terms_at(minimum: Count, capacity: Capacity) -> Terms {
+  var terms = Terms { ..example_terms(), tray: capacity }
+  for edit level in terms.levels[..2] { level.minimum = minimum }
+  terms
+}
+
+// Tray A is this many letters short of its minimum of 150, and tray B has 350 to spare.
+pub fn short_beside_full(short: Size) -> Case {
+  Case {
+    terms: example_terms_at(150, Capacity { letters: 500, weight: 11000 }),
+    trays: [tray("A", "20001", 150, "20001"), tray("B", "20001", 500, "20001")],
+    changes: withdraw_from("A", short),
+  }
+}
+
 // Tray A's letters are A1, A2 and so on.
 pub fn tray(id: Name, area: Name, count: Size, postal_code: Name, weight: Weight = 20) -> Tray {
   letters = List.filled_by(count, at => Letter { id: "{id}{at + 1}", postal_code, weight })
@@ -38,6 +62,11 @@ pub fn tray(id: Name, area: Name, count: Size, postal_code: Name, weight: Weight
 }
 
 pub fn withdraw(letter: Name) -> Change { Change { letter, action: :withdraw } }
+
+// Withdraws the first letters of a tray that `tray` made.
+pub fn withdraw_from(id: Name, count: Size) -> List<Change> {
+  List.filled_by(count, at => withdraw("{id}{at + 1}"))
+}
 
 pub fn readdress(letter: Name, postal_code: Name) -> Change {
   Change { letter, action: :readdress(postal_code) }
