@@ -1,46 +1,25 @@
 #!/usr/bin/env python3
 # Accounts for 20,000 changes to a million letters, and checks every row, both tables, the fee and
 # the time.
-import csv, json, os, random, resource, subprocess
+import random
 from decimal import ROUND_HALF_UP, Decimal
+from harness import (BOTH_OUTPUTS, areas_for, example_tariff, level_of, postal_codes, read_rows,
+                     run_program, write_changes, write_tariff, write_trays)
 
 LETTERS, CHANGES, FEE_PERCENT, MOST_SECONDS = 1_000_000, 20_000, 10, 10
-CODES = [str(20000 + at * 7) for at in range(2000)]
-
-with open(os.path.join(os.path.dirname(__file__), "../example/tariff.json")) as file:
-    TARIFF = json.load(file)
+CODES = postal_codes(2000)
+TARIFF = {**example_tariff(minimum=150, letters=500, weight=11000), "areas": areas_for(CODES),
+          "withdrawal_fee_percent": FEE_PERCENT}
 PRICES = {level["name"]: [Decimal(str(price)) for price in level["prices"]]
           for level in TARIFF["levels"]}
 
 
 def price(area, grams):
-    level = "full-rate" if area == "mixed" else f"{len(area)}-digit"
-    return PRICES[level][sum(grams > step for step in TARIFF["weight_steps"])]
+    return PRICES[level_of(area)][sum(grams > step for step in TARIFF["weight_steps"])]
 
 
 def to_cents(amount):
     return amount.quantize(Decimal("0.01"), ROUND_HALF_UP)
-
-
-def write_tariff():
-    areas = [{"name": name, "level": f"{len(name)}-digit", "codes": [name.ljust(5, "?")],
-              "parent": "mixed" if len(name) == 3 else name[:3]}
-             for name in sorted({code[:3] for code in CODES}) + CODES]
-    levels = [{**level, "minimum": 150} for level in TARIFF["levels"][:2]] + TARIFF["levels"][2:]
-    with open("tariff.json", "w") as file:
-        json.dump({**TARIFF, "tray": {"letters": 500, "weight": 11000}, "levels": levels,
-                   "areas": TARIFF["areas"][:1] + areas, "withdrawal_fee_percent": FEE_PERCENT},
-                  file)
-
-
-def write_csv(path, header, rows):
-    with open(path, "w", newline="") as file:
-        csv.writer(file).writerows([header.split(",")] + rows)
-
-
-def read_csv(path):
-    with open(path, newline="") as file:
-        return list(csv.reader(file))[1:]
 
 
 def make_mailing():
@@ -107,17 +86,11 @@ def check(before, after, account, report):
 
 random.seed(1)
 before = make_mailing()
-write_tariff()
-write_csv("trays.csv", "tray,area,letter,postal_code,weight", before)
-write_csv("changes.csv", "letter,change,detail",
-          [make_change(row[2]) for row in random.sample(before, CHANGES)])
+write_tariff(TARIFF)
+write_trays(before)
+write_changes(make_change(row[2]) for row in random.sample(before, CHANGES))
 
-arguments = "tariff.json trays.csv changes.csv --save out.csv --account account.csv".split()
-report = subprocess.check_output([os.environ["PROGRAM"], *arguments], text=True)
-
-# This is processor time, so that other tests running beside this one don't count against it.
-usage = resource.getrusage(resource.RUSAGE_CHILDREN)
-seconds = usage.ru_utime + usage.ru_stime
+report, seconds = run_program(*BOTH_OUTPUTS)
 print(f"{CHANGES:,} changes: {seconds:.1f} s")
-check(before, read_csv("out.csv"), read_csv("account.csv"), report)
+check(before, read_rows("out.csv"), read_rows("account.csv"), report)
 assert seconds < MOST_SECONDS

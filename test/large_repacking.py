@@ -1,34 +1,15 @@
 #!/usr/bin/env python3
 # Runs the built program on mailings of a real size, and checks the trays that it saves and the
 # instructions and postage that it prints. Pass a number of letters to try another size.
-import collections, csv, json, os, random, re, subprocess, sys, time
+import collections, random, re, sys
+from harness import (EXAMPLE, areas_for, example_tariff, level_of, postal_codes, read_rows,
+                     run_program, write_changes, write_tariff, write_trays)
 
 LETTERS = int(sys.argv[1]) if len(sys.argv) > 1 else 200_000
 MINIMUM, CAPACITY, TRAY_GRAMS, PAGE_GRAMS = 150, 400, 9000, 5
-STEPS = [28, 56, 99]
-MILLS = {"5-digit": [593, 873, 1153], "3-digit": [641, 921, 1201], "mixed": [780, 1070, 1360]}
-
-
-def level_of(area):
-    return "mixed" if area == "mixed" else f"{len(area)}-digit"
-
-
-def write_tariff(codes):
-    areas = [{"name": "mixed", "level": "mixed", "codes": ["?????"]}]
-    for name in sorted({code[:3] for code in codes}) + codes:
-        parent = "mixed" if len(name) == 3 else name[:3]
-        areas.append({"name": name, "level": level_of(name), "parent": parent,
-                      "codes": [name.ljust(5, "?")]})
-    levels = [{"name": name, "minimum": 1 if name == "mixed" else MINIMUM,
-               "prices": [price / 1000 for price in prices]} for name, prices in MILLS.items()]
-    with open("tariff.json", "w") as file:
-        json.dump({"tray": {"letters": CAPACITY, "weight": TRAY_GRAMS}, "page_weight": PAGE_GRAMS,
-                   "weight_steps": STEPS, "levels": levels, "areas": areas}, file)
-
-
-def write_csv(path, header, rows):
-    with open(path, "w", newline="") as file:
-        csv.writer(file).writerows([header.split(",")] + rows)
+STEPS = EXAMPLE["weight_steps"]
+MILLS = {level["name"]: [round(price * 1000) for price in level["prices"]]
+         for level in EXAMPLE["levels"]}
 
 
 # Many trays are just at their minimum, and the rest are nearly full by count or by weight.
@@ -130,24 +111,21 @@ def check(before, changes, after, report):
 
 
 def run(name, code_count, change_count, verbs):
-    codes = [str(20000 + at * 7) for at in range(code_count)]
+    codes = postal_codes(code_count)
     before = make_rows(codes)
     changes = []
     for row in random.sample(before, change_count):
         verb = random.choice(verbs)
         detail = {"withdraw": "", "readdress": random.choice(codes), "add_pages": 1}[verb]
         changes.append((row[2], verb, detail))
-    write_tariff(codes)
-    write_csv("trays.csv", "tray,area,letter,postal_code,weight", before)
-    write_csv("changes.csv", "letter,change,detail", changes)
+    write_tariff({**example_tariff(MINIMUM, CAPACITY, TRAY_GRAMS), "page_weight": PAGE_GRAMS,
+                  "areas": areas_for(codes)})
+    write_trays(before)
+    write_changes(changes)
 
-    start = time.monotonic()
-    command = [os.environ["PROGRAM"], *"tariff.json trays.csv changes.csv --save out.csv".split()]
-    report = subprocess.run(command, check=True, stdout=subprocess.PIPE, text=True).stdout
-    print(f"{name}: {time.monotonic() - start:.1f} s")
-
-    with open("out.csv", newline="") as file:
-        after = [(*row[:4], int(row[4])) for row in list(csv.reader(file))[1:]]
+    report, seconds = run_program("--save", "out.csv")
+    print(f"{name}: {seconds:.1f} s")
+    after = [(*row[:4], int(row[4])) for row in read_rows("out.csv")]
     check(before, changes, after, report)
 
 
