@@ -44,22 +44,34 @@ pub SheetProblem is Shown {
   }
 }
 
-// The header is checked even if no rows follow, so that an empty file doesn't pass for a list.
 fn for_each_row<Row: csv.Csv + Owned, E>(text: Str, handle: fn(Int, Row) fails E) {
-  var header = csv.reader(text, ',')
-  if next_row(edit header) { check_one_line(header) }
-
-  var reader = csv.named_reader(text, ',')
-  reader.rename_columns(name => name.trim())
-  for name in csv.column_names<Row>() {
-    if not reader.names.has(name) { fail SheetProblem.missing_column(name) }
-  }
-
+  check_header_line(text)
+  var reader = reader_with_columns(text, csv.column_names<Row>())
   while next_row(edit reader) {
+    // Decoding goes first because its message is the more exact. It names the column of a bad cell,
+    // even if the mistake is a line break.
     row = reader.decode<Row>(csv.RecordOptions { trim_cells: true })
     check_one_line(reader)
     handle(reader.line, row)
   }
+}
+
+// Reads the header as a plain row, before it's read as names. Otherwise a stray quote in it would
+// be reported as a missing or repeated column, or as a mistake further down.
+fn check_header_line(text: Str) {
+  var reader = csv.reader(text, ',')
+  if next_row(edit reader) { check_one_line(reader) }
+}
+
+// The columns are required even if no rows follow, so that an empty file doesn't pass for a list.
+fn reader_with_columns(text: Str, columns: [Text]) -> csv.Reader {
+  var reader = csv.named_reader(text, ',')
+  reader.rename_columns(name => name.trim())
+  for name in columns {
+    if not reader.names.has(name) { fail SheetProblem.missing_column(name) }
+  }
+
+  reader
 }
 
 // If a row runs on and turns out to be malformed further down, the mistake is where it began.

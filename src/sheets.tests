@@ -155,3 +155,27 @@ test "each line is read as a row of its own, or the first row that isn't on one 
 
   expect is_whole and spoiled is none
 }
+
+test "a line break in a cell that's read is reported as that column's mistake" {
+  expect read_changes(changes_header + "\"A\n1\",withdraw,\n") fails csv.RecordError {
+    column: "letter",
+    line: 2,
+    ..,
+  }
+}
+
+test "a line break is reported after a row's bad cell, and before its wrong detail" {
+  header = "letter,change,detail,note\n"
+  expect read_changes(header + "A1,shred,,\"a\nb\"\n") fails csv.RecordError {
+    column: "change",
+    line: 2,
+    ..,
+  }
+
+  expect read_changes(header + "A1,withdraw,now,\"a\nb\"\n") fails SheetProblem.line_break(2)
+}
+
+test "a header that runs past its line is reported as that, whatever else is wrong with it" {
+  header = each("\"the\nletter\",change,detail", "letter,letter,\"a\nb\"", "letter,\"change\n\"x")
+  expect read_changes("\n{header}\n") fails SheetProblem.line_break(2)
+}
