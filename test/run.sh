@@ -54,3 +54,8 @@ for name in circle circle/out.csv "$long_name" "$long_name/out.csv" missing/out.
     [ "$code" = 2 ]
   done
 done
+
+# If an input and an output are both bad, it's the input that counts.
+code=0
+"$PROGRAM" tariff.json "$long_name" changes.csv --save circle || code=$?
+[ "$code" = 2 ]

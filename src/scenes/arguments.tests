@@ -1,5 +1,5 @@
 // A wrong argument, or an input that can't be read, exits with 2.
-import server/scenarios { read_file, run_command }
+import server/scenarios { read_file, run_command, write_file }
 import ./helpers { both_outputs, error_result, example_account, inputs, stops_with, with_example }
 
 test "a missing argument exits with 2" with scenarios {
@@ -8,6 +8,13 @@ test "a missing argument exits with 2" with scenarios {
 
 test "a missing file exits with 2" with scenarios {
   with_example(() => {
+    expect run_command("tariff.json trays.csv x") == error_result(2, `"x": no such file or folder`)
+  })
+}
+
+test "a missing file is reported before one that would be refused" with scenarios {
+  with_example(() => {
+    write_file("tariff.json", "not JSON")
     expect run_command("tariff.json trays.csv x") == error_result(2, `"x": no such file or folder`)
   })
 }
