@@ -3,14 +3,12 @@
 part proofs/amendment
 
 import ./areas { is_listed }
+import ./audit { passes_audit }
 import ./changes { Change, apply_changes, can_be_made, net_changes }
 import ./fee { fee_for, is_fee_for }
 import ./following { labels_follow, letters_follow }
 import ./instructions { Instruction, change_instructions, packing_instructions }
-import ./mailing {
-  Letter, Place, Tray, check_trays, is_mailable, is_under_label, letter_count, letters_in,
-  places_in,
-}
+import ./mailing { Tray, check_trays, is_mailable, is_under_label, letter_count }
 import ./repack { repack }
 import ./statement {
   Payment, Receipt, Settlement, Statement, can_total, is_statement_of, settle, settles,
@@ -29,7 +27,7 @@ pub data Amendment {
 }
 
 // Each tray that the changes left as it was is still in use, under the same label.
-spec fn keeps_labels(original: [Tray], edited: [Tray], repacked: [Tray]) -> Bool {
+internal spec fn keeps_labels(original: [Tray], edited: [Tray], repacked: [Tray]) -> Bool {
   every at, before in original {
     if edited.get(at) == before {
       any after in repacked { after.id == before.id and after.area == before.area }
@@ -38,7 +36,7 @@ spec fn keeps_labels(original: [Tray], edited: [Tray], repacked: [Tray]) -> Bool
 }
 
 // Such a tray may lend its spare letters, but only to one with the same label and prices.
-spec fn keeps_rates(original: [Tray], edited: [Tray], repacked: [Tray]) -> Bool {
+internal spec fn keeps_rates(original: [Tray], edited: [Tray], repacked: [Tray]) -> Bool {
   every at, before in original {
     if edited.get(at) == before {
       every letter in before.letters { is_under_label(repacked, before.area, letter) }
@@ -46,7 +44,12 @@ spec fn keeps_rates(original: [Tray], edited: [Tray], repacked: [Tray]) -> Bool 
   }
 }
 
-spec fn is_repacking(tariff: Tariff, original: [Tray], edited: [Tray], repacked: [Tray]) -> Bool {
+internal spec fn is_repacking(
+  tariff: Tariff,
+  original: [Tray],
+  edited: [Tray],
+  repacked: [Tray],
+) -> Bool {
   is_mailable(tariff, repacked)
     and is_permutation(
       repacked.flat_map(tray => tray.letters),
@@ -171,65 +174,4 @@ fn instructions_for(
   packing = packing_instructions(edited, repacked)
   proof one_after_the_other(changing, packing, net, tariff, trays, changes, edited, repacked)
   changing + packing
-}
-
-// `repack` is proved to pass this. It still runs, since `stet build` and `stet test` don't check
-// proofs, and the repacking is a heuristic that's likely to be changed.
-fn passes_audit(tariff: Tariff, original: [Tray], edited: [Tray], repacked: [Tray]) -> Bool {
-  claim result == is_repacking(tariff, original, edited, repacked)
-  claim never panics
-
-  check_trays(tariff, repacked) catch _ { return false }
-  proof distinct_ids_are_listed_once(repacked)
-  has_same_letters(edited, repacked)
-    and has_kept_labels(original, edited, repacked)
-    and has_kept_rates(original, edited, repacked)
-}
-
-fn has_same_letters(edited: [Tray], repacked: [Tray]) -> Bool {
-  proved require repacked.flat_map(tray => tray.letters).all_distinct(letter => letter.id)
-  claim result == is_permutation(
-    repacked.flat_map(tray => tray.letters),
-    edited.flat_map(tray => tray.letters),
-  )
-
-  var expected = letters_in(edited), found = letters_in(repacked)
-  expected.sort_by(letter => letter.id[..])
-  found.sort_by(letter => letter.id[..])
-  found == expected
-}
-
-fn has_kept_labels(original: [Tray], edited: [Tray], repacked: [Tray]) -> Bool {
-  claim result == keeps_labels(original, edited, repacked)
-
-  labels = Set.of(repacked.map(tray => (tray.id, tray.area)))
-  for at, tray in original {
-    if edited.get(at) == tray and not labels.has((tray.id, tray.area)) { return false }
-  }
-
-  true
-}
-
-fn has_kept_rates(original: [Tray], edited: [Tray], repacked: [Tray]) -> Bool {
-  proved require are_listed_once(repacked)
-  claim result == keeps_rates(original, edited, repacked)
-
-  places = places_in(repacked)
-  for at, before in original {
-    if edited.get(at) != before { continue }
-    if not before.letters.all(letter => is_found(repacked, places, before.area, letter)) {
-      return false
-    }
-  }
-
-  true
-}
-
-fn is_found(trays: [Tray], places: Map<Str, Place>, area: Str, letter: Letter) -> Bool {
-  proved require are_places(places, trays)
-  claim result == is_under_label(trays, area, letter)
-
-  place = places.get(letter.id) else return false
-  tray = trays.get(place.tray) else return false
-  tray.area == area and tray.letters.get(place.letter) == letter
 }

@@ -6,7 +6,7 @@ import ../changes { NetChange, is_edited, is_withdrawn, pages_added, sums_up }
 import ../following { are_for_letters, labels_in_turn, labels_stay, letters_in_turn }
 import ../instructions { are_all_in, make_changes, pack }
 import ../mailing {
-  are_listed_once, are_places, counts_every_letter, distinct_ids_are_listed_once, holds,
+  Letter, are_listed_once, counts_every_letter, distinct_ids_are_listed_once, holds,
 }
 import ../repack { can_be_repacked }
 import ../statement { total_fits, total_postage }
