@@ -1,6 +1,6 @@
 // Withdraws, readdresses and adds pages to letters, leaving each in the tray where it was.
 import ./areas { Name, is_listed }
-import ./mailing { Letter, Tray, can_deliver }
+import ./mailing { Letter, Tray, can_deliver, holds }
 import ./tariff { Count, Mass, Tariff }
 
 pub type Action = withdraw | readdress(postal_code: Name) | add_pages(Count)
@@ -69,6 +69,11 @@ pub spec fn is_edited(tariff: Tariff, changes: [Change], before: Tray, after: Tr
     and are_edited(tariff, changes, before.letters, after.letters)
 }
 
+pub spec fn is_editing(tariff: Tariff, trays: [Tray], changes: [Change], edited: [Tray]) -> Bool {
+  edited.size == trays.size
+    and every at, tray in trays { is_edited(tariff, changes, tray, edited[at]) }
+}
+
 pub spec fn none_follows_a_withdrawal(changes: [Change]) -> Bool {
   every at, change in changes {
     change.action is :withdraw or not is_withdrawn(changes[..at], change.letter)
@@ -76,9 +81,7 @@ pub spec fn none_follows_a_withdrawal(changes: [Change]) -> Bool {
 }
 
 pub spec fn has_letter(trays: [Tray], id: Str) -> Bool {
-  any tray in trays {
-    any letter in tray.letters { letter.id == id }
-  }
+  any tray in trays { holds(tray, id) }
 }
 
 // The letter is withdrawn, or else ends up with an area, a weight step and room in an empty tray.
@@ -155,10 +158,7 @@ internal fn apply_changes(tariff: Tariff, trays: [Tray], changes: [Change]) -> L
   proved require every tray in trays { can_deliver(tariff, tray) }
   claim succeeds == can_be_made(tariff, trays, changes)
   claim never panics
-  claim if succeeds {
-    result.size == trays.size
-      and every at, tray in trays { is_edited(tariff, changes, tray, result[at]) }
-  }
+  claim if succeeds { is_editing(tariff, trays, changes, result) }
 
   net = net_changes(changes)
   found = changed_letters(trays, net)

@@ -56,16 +56,10 @@ pub spec fn is_sound(tariff: Tariff, tray: Tray) -> Bool {
   meets_minimum(tariff, tray) and is_within_capacity(tariff, tray) and can_deliver(tariff, tray)
 }
 
-pub spec fn are_distinct(ids: [Name]) -> Bool {
-  every later in 0..ids.size {
-    every earlier in 0..later { ids[earlier] != ids[later] }
-  }
-}
-
 // The trays could be handed to the postal service as they are.
 pub spec fn is_mailable(tariff: Tariff, trays: [Tray]) -> Bool {
-  are_distinct(trays.map(tray => tray.id))
-    and are_distinct(trays.flat_map(tray => tray.letters).map(letter => letter.id))
+  trays.all_distinct(tray => tray.id)
+    and trays.flat_map(tray => tray.letters).all_distinct(letter => letter.id)
     and every tray in trays { is_sound(tariff, tray) }
 }
 
@@ -149,7 +143,7 @@ pub fn check_trays(tariff: Tariff, trays: [Tray]) {
 }
 
 fn first_repeat(ids: [Name]) -> Text? {
-  claim (result is none) == are_distinct(ids)
+  claim (result is none) == ids.all_distinct(id => id)
 
   var seen = Set<Text>()
   for at, id in ids {

@@ -2,8 +2,7 @@
 // account's lines fit.
 part of account
 
-import ../amendment { is_editing }
-import ../changes { is_withdrawn }
+import ../changes { is_editing, is_withdrawn }
 import ../mailing { are_places, distinct_ids_are_listed_once, has_only_places }
 import ../repricing { are_few_and_priced, end_postage, end_price, is_counted, postage_in }
 

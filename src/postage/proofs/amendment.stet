@@ -2,7 +2,7 @@
 part of amendment
 
 import ../areas { Name }
-import ../changes { NetChange, is_edited, is_withdrawn, pages_added, sums_up }
+import ../changes { NetChange, is_edited, is_editing, is_withdrawn, pages_added, sums_up }
 import ../following { are_for_letters, labels_in_turn, labels_stay, letters_in_turn }
 import ../instructions { are_all_in, make_changes, pack }
 import ../mailing {
@@ -10,16 +10,6 @@ import ../mailing {
 }
 import ../repack { can_be_repacked }
 import ../statement { total_fits, total_postage }
-
-internal spec fn is_editing(
-  tariff: Tariff,
-  trays: [Tray],
-  changes: [Change],
-  edited: [Tray],
-) -> Bool {
-  edited.size == trays.size
-    and every at, tray in trays { is_edited(tariff, changes, tray, edited[at]) }
-}
 
 spec fn times_listed(letters: [Letter], id: Str) -> Int { letters.count(letter => letter.id == id) }
 
