@@ -4,10 +4,10 @@ part proofs/amendment
 
 import ./areas { is_listed }
 import ./audit { passes_audit }
-import ./changes { Change, apply_changes, can_be_made, net_changes }
+import ./changes { Change, apply_changes, can_be_made }
 import ./fee { fee_for, is_fee_for }
 import ./following { labels_follow, letters_follow }
-import ./instructions { Instruction, change_instructions, packing_instructions }
+import ./instructions { Instruction, instructions_for }
 import ./mailing { Tray, check_trays, is_mailable, is_under_label, letter_count }
 import ./repack { repack }
 import ./statement {
@@ -122,6 +122,7 @@ pub fn amend(
   repacked = repack(tariff, edited)
   if not passes_audit(tariff, trays, edited, repacked) { panic("the repacking breaks a rule") }
 
+  proof ready_for_instructions(tariff, trays, changes, edited, repacked)
   instructions = instructions_for(tariff, trays, changes, edited, repacked)
   proof both_totals_fit(tariff, trays, changes, edited, repacked)
   paid = statement_of(tariff, trays)
@@ -151,27 +152,4 @@ pub proof fn receipt_only_settles(
     amend(tariff, trays, changes, receipt) returns given
       and given == Amendment { ..listed, already_paid: receipt, settlement: given.settlement }
   }
-}
-
-fn instructions_for(
-  tariff: Tariff,
-  trays: [Tray],
-  changes: [Change],
-  edited: [Tray],
-  repacked: [Tray],
-) -> List<Instruction> {
-  proved require is_mailable(tariff, trays) and can_be_made(tariff, trays, changes)
-  proved require is_editing(tariff, trays, changes, edited)
-    and is_repacking(tariff, trays, edited, repacked)
-  claim succeeds
-    and labels_follow(result, trays, repacked)
-    and letters_follow(result, changes, trays, repacked)
-  claim never panics
-
-  proof ready_for_instructions(tariff, trays, changes, edited, repacked)
-  net = net_changes(changes)
-  changing = change_instructions(trays, net)
-  packing = packing_instructions(edited, repacked)
-  proof one_after_the_other(changing, packing, net, tariff, trays, changes, edited, repacked)
-  changing + packing
 }

@@ -2,8 +2,10 @@
 part proofs/instructions
 
 import ./areas { Name }
-import ./changes { NetChange }
+import ./changes { Change, NetChange, can_be_made, is_editing, is_withdrawn, net_changes }
+import ./following { labels_follow, letters_follow }
 import ./mailing { Letter, Place, Tray, are_listed_once, are_places, holds, places_in }
+import ./tariff { Tariff }
 
 // Instructions come in the order of these cases, apart from the first three, which are together so
 // that each tray is searched once. Two full trays may swap letters, so the letters of every `move`
@@ -18,7 +20,38 @@ pub type Instruction =
   | relabel(tray: Name, old_area: Name, new_area: Name)
   | retire(tray: Name)  // The tray is empty, and leaves the mailing.
 
-internal fn change_instructions(trays: [Tray], net: Map<Text, NetChange>) -> List<Instruction> {
+// Staff first make the changes, which turns `trays` into `edited`, and then repack.
+internal fn instructions_for(
+  tariff: Tariff,
+  trays: [Tray],
+  changes: [Change],
+  edited: [Tray],
+  repacked: [Tray],
+) -> List<Instruction> {
+  proved require can_be_made(tariff, trays, changes) and is_editing(tariff, trays, changes, edited)
+  proved require are_listed_once(trays) and can_be_compared(edited, repacked)
+  claim succeeds
+    and labels_follow(result, trays, repacked)
+    and letters_follow(result, changes, trays, repacked)
+  claim never panics
+
+  net = net_changes(changes)
+  changing = change_instructions(trays, net)
+  packing = packing_instructions(edited, repacked)
+  proof one_after_the_other(changing, packing, net, tariff, trays, changes, edited, repacked)
+  changing + packing
+}
+
+// Neither list repeats a tray or a letter, and every edited letter has been repacked.
+internal spec fn can_be_compared(edited: [Tray], repacked: [Tray]) -> Bool {
+  edited.all_distinct(tray => tray.id)
+    and repacked.all_distinct(tray => tray.id)
+    and are_listed_once(edited)
+    and are_listed_once(repacked)
+    and are_all_in(edited, repacked)
+}
+
+fn change_instructions(trays: [Tray], net: Map<Text, NetChange>) -> List<Instruction> {
   proved require are_listed_once(trays) and have_few_pages(trays, net)
   claim are_for_letters(result) and make_changes(result, trays, net)
   claim never panics
@@ -71,11 +104,8 @@ fn changes_to(tray: Name, letter: Name, change: NetChange) -> List<Instruction> 
 }
 
 // Only compares the two lists, so a letter that the repacking moved twice is handled once.
-internal fn packing_instructions(edited: [Tray], repacked: [Tray]) -> List<Instruction> {
-  proved require edited.all_distinct(tray => tray.id) and repacked.all_distinct(tray => tray.id)
-  proved require are_listed_once(edited)
-    and are_listed_once(repacked)
-    and are_all_in(edited, repacked)
+fn packing_instructions(edited: [Tray], repacked: [Tray]) -> List<Instruction> {
+  proved require can_be_compared(edited, repacked)
   claim labels_follow(result, edited, repacked) and pack(result, edited, repacked)
   claim never panics
 

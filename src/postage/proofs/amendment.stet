@@ -1,13 +1,9 @@
 // Why each stage of `amend` gets what it needs from the one before.
 part of amendment
 
-import ../areas { Name }
-import ../changes { NetChange, is_edited, is_editing, is_withdrawn, pages_added, sums_up }
-import ../following { are_for_letters, labels_in_turn, labels_stay, letters_in_turn }
-import ../instructions { are_all_in, make_changes, pack }
-import ../mailing {
-  Letter, are_listed_once, counts_every_letter, distinct_ids_are_listed_once, holds,
-}
+import ../changes { is_editing, is_withdrawn }
+import ../instructions { can_be_compared }
+import ../mailing { Letter, are_listed_once, counts_every_letter, distinct_ids_are_listed_once }
 import ../repack { can_be_repacked }
 import ../statement { total_fits, total_postage }
 
@@ -91,13 +87,7 @@ proof fn ready_for_instructions(
 ) {
   require is_mailable(tariff, trays), can_be_made(tariff, trays, changes)
   require is_editing(tariff, trays, changes, edited), is_repacking(tariff, trays, edited, repacked)
-  claim are_listed_once(trays), are_listed_once(edited), are_listed_once(repacked)
-  claim edited.all_distinct(tray => tray.id), are_all_in(edited, repacked)
-  claim every tray in trays {
-    every letter in tray.letters {
-      is_withdrawn(changes, letter.id) or pages_added(changes, letter.id) <= Int.max_value()
-    }
-  }
+  claim are_listed_once(trays), can_be_compared(edited, repacked)
 
   edits_can_be_repacked(tariff, trays, changes, edited)
   distinct_ids_are_listed_once(trays)
@@ -105,39 +95,4 @@ proof fn ready_for_instructions(
     repacked.flat_map(tray => tray.letters),
     edited.flat_map(tray => tray.letters),
   )
-}
-
-proof fn holds_the_rest(tariff: Tariff, changes: [Change], before: Tray, after: Tray, id: Name) {
-  require is_edited(tariff, changes, before, after)
-  claim holds(after, id) == (holds(before, id) and not is_withdrawn(changes, id))
-}
-
-proof fn one_after_the_other(
-  changing: [Instruction],
-  packing: [Instruction],
-  net: Map<Text, NetChange>,
-  tariff: Tariff,
-  trays: [Tray],
-  changes: [Change],
-  edited: [Tray],
-  repacked: [Tray],
-) {
-  require is_editing(tariff, trays, changes, edited), sums_up(net, changes)
-  require are_for_letters(changing), make_changes(changing, trays, net)
-  require labels_follow(packing, edited, repacked), pack(packing, edited, repacked)
-  claim labels_follow(changing + packing, trays, repacked) by {
-    labels_stay(changing)
-    labels_in_turn(changing, packing)
-  }
-
-  claim letters_follow(changing + packing, changes, trays, repacked)
-
-  letters_in_turn(changing, packing)
-  prove every at, tray in edited {
-    every id: Name {
-      holds(tray, id) == (holds(trays[at], id) and not is_withdrawn(changes, id))
-    }
-  } by {
-    holds_the_rest(tariff, changes, trays[at], tray, id)
-  }
 }

@@ -1,9 +1,10 @@
-// What each group of instructions does.
+// What each group of instructions does, and why they add up to the whole amendment.
 part of instructions
 
+import ../changes { is_edited, sums_up }
 import ../following {
-  Handling, Label, are_for_letters, handling_after, label_after, label_in, labels_follow,
-  labels_in_turn, labels_stay, letter_stays, letters_in_turn, moved, next_label,
+  Handling, Label, are_for_letters, handling_after, label_after, label_in, labels_in_turn,
+  labels_stay, letter_stays, letters_in_turn, moved, next_label,
 }
 
 // To this tray, the steps do what the one step does, or nothing if there's none.
@@ -24,7 +25,7 @@ spec fn touch_only(steps: [Instruction], trays: [Tray]) -> Bool {
   }
 }
 
-internal spec fn have_few_pages(trays: [Tray], net: Map<Text, NetChange>) -> Bool {
+spec fn have_few_pages(trays: [Tray], net: Map<Text, NetChange>) -> Bool {
   every tray in trays {
     every letter in tray.letters {
       if net.get(letter.id) is some(change) {
@@ -62,15 +63,11 @@ spec fn change_only(
   }
 }
 
-internal spec fn make_changes(
-  steps: [Instruction],
-  trays: [Tray],
-  net: Map<Text, NetChange>,
-) -> Bool {
+spec fn make_changes(steps: [Instruction], trays: [Tray], net: Map<Text, NetChange>) -> Bool {
   every tray in trays { change_all(steps, tray.id, tray.letters, net) }
 }
 
-internal spec fn are_all_in(edited: [Tray], repacked: [Tray]) -> Bool {
+spec fn are_all_in(edited: [Tray], repacked: [Tray]) -> Bool {
   every before in edited {
     every letter in before.letters {
       any tray in repacked { holds(tray, letter.id) }
@@ -84,7 +81,7 @@ spec fn has_arrived(now: Handling, was: Handling, id: Name, repacked: [Tray]) ->
 }
 
 // The steps take each remaining letter to its tray, and do nothing to a withdrawn one.
-internal spec fn pack(steps: [Instruction], edited: [Tray], repacked: [Tray]) -> Bool {
+spec fn pack(steps: [Instruction], edited: [Tray], repacked: [Tray]) -> Bool {
   every id: Name {
     every was: Handling {
       packs_one(handling_after(steps, id, was), was, id, edited, repacked)
@@ -252,5 +249,40 @@ proof fn only_moves_matter(
     letter_stays(starting, id, was)
     letter_stays(relabeling, id, now)
     if now.tray is none or has_arrived(now, was, id, repacked) { letter_stays(retiring, id, now) }
+  }
+}
+
+proof fn holds_the_rest(tariff: Tariff, changes: [Change], before: Tray, after: Tray, id: Name) {
+  require is_edited(tariff, changes, before, after)
+  claim holds(after, id) == (holds(before, id) and not is_withdrawn(changes, id))
+}
+
+proof fn one_after_the_other(
+  changing: [Instruction],
+  packing: [Instruction],
+  net: Map<Text, NetChange>,
+  tariff: Tariff,
+  trays: [Tray],
+  changes: [Change],
+  edited: [Tray],
+  repacked: [Tray],
+) {
+  require is_editing(tariff, trays, changes, edited), sums_up(net, changes)
+  require are_for_letters(changing), make_changes(changing, trays, net)
+  require labels_follow(packing, edited, repacked), pack(packing, edited, repacked)
+  claim labels_follow(changing + packing, trays, repacked) by {
+    labels_stay(changing)
+    labels_in_turn(changing, packing)
+  }
+
+  claim letters_follow(changing + packing, changes, trays, repacked)
+
+  letters_in_turn(changing, packing)
+  prove every at, tray in edited {
+    every id: Name {
+      holds(tray, id) == (holds(trays[at], id) and not is_withdrawn(changes, id))
+    }
+  } by {
+    holds_the_rest(tariff, changes, trays[at], tray, id)
   }
 }
