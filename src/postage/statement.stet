@@ -1,5 +1,6 @@
 // The postage statement for a list of trays, and what's owed when one statement replaces another.
 import ./mailing { Letter, Tray, letter_count }
+import ./positions { are_positions }
 import ./tariff { Money, Price, Rate, Tariff, Weight }
 
 // Money that can change hands, unlike a price, which may have a fraction of a cent.
@@ -112,25 +113,24 @@ internal fn statement_of(tariff: Tariff, trays: [Tray]) -> Statement {
   claim succeeds == (total_postage(tariff, trays) <= Int.max_value())
   claim if succeeds { is_statement_of(result, tariff, trays) }
 
-  var lines = List<Line>(), positions = Map<Rate, Int>(), total: Money = 0
+  var tally = Tally {}
   for done, tray in trays {
-    invariant total >= 0 and adds_up(lines, total) and have_levels(tariff, lines)
-    invariant are_positions(positions, lines)
-    invariant total.units == total_postage(tariff, trays[..done])
+    invariant have_levels(tariff, tally.lines)
+    invariant tally.total.units == total_postage(tariff, trays[..done])
+    invariant tally.letter_count() == letter_count(trays[..done])
     invariant every rate: Rate {
-      letters_charged(lines, rate) == trays[..done].sum(other => letters_at(tariff, other, rate))
+      letters_charged(tally.lines, rate)
+        == trays[..done].sum(other => letters_at(tariff, other, rate))
     }
 
-    invariant lines.sum(line => line.letters) == trays[..done].sum(other => other.letters.size)
-
-    charge_tray(tariff, tray, edit lines, edit positions, edit total)
+    tally.charge_tray(tariff, tray)
   }
 
-  lines.sort_by(
+  lines = tally.lines.sorted_by(
     line => (tariff.position_of(line.rate.level) else panic("a known level"), line.rate.up_to)
   )
-  postage = Payment.from_decimal(total, :half_up) else panic("rounding leaves fewer digits")
-  Statement { lines, total, postage }
+  postage = Payment.from_decimal(tally.total, :half_up) else panic("rounding leaves fewer digits")
+  Statement { lines, total: tally.total, postage }
 }
 
 spec fn have_levels(tariff: Tariff, lines: [Line]) -> Bool {
@@ -139,63 +139,53 @@ spec fn have_levels(tariff: Tariff, lines: [Line]) -> Bool {
   }
 }
 
-// Just the lines' rates are there, each with its place in the list.
-spec fn are_positions(positions: Map<Rate, Int>, lines: [Line]) -> Bool {
-  (every at, line in lines { positions.get(line.rate) == at })
-    and every rate, at in positions { 0 <= at < lines.size and lines[at].rate == rate }
-}
+// A statement that's being added up. Its lines are in the order that their rates were first used.
+type Tally { lines: List<Line> = [], positions: Map<Rate, Int> = Map(), total: Money = 0 }
+  claim @total >= 0 and adds_up(@lines, @total)
+  claim are_positions(@positions, @lines, line => line.rate)
 
-fn charge_tray(
-  tariff: Tariff,
-  tray: Tray,
-  edit lines: List<Line>,
-  edit positions: Map<Rate, Int>,
-  edit total: Money,
-) {
-  proved require total >= 0 and adds_up(lines, total) and has_rates(tariff, tray)
-  proved require have_levels(tariff, lines) and are_positions(positions, lines)
-  proved require lines.sum(line => line.letters) + tray.letters.size <= Int.max_value()
+spec fn Tally.letter_count(self) -> Int { @lines.sum(line => line.letters) }
+
+fn Tally.charge_tray(edit self, tariff: Tariff, tray: Tray) {
+  proved require has_rates(tariff, tray) and have_levels(tariff, @lines)
+  proved require @letter_count() + tray.letters.size <= Int.max_value()
   claim never panics
-  claim have_levels(tariff, lines) and are_positions(positions, lines)
-  claim succeeds == ((old total).units + tray_postage(tariff, tray) <= Int.max_value())
+  claim have_levels(tariff, @lines)
+  claim succeeds == (old @total.units + tray_postage(tariff, tray) <= Int.max_value())
   claim if succeeds {
-    every rate: Rate {
-      letters_charged(lines, rate)
-        == letters_charged(old lines, rate) + letters_at(tariff, tray, rate)
-    }
-  }
-
-  claim if succeeds {
-    total >= 0
-      and adds_up(lines, total)
-      and total.units == (old total).units + tray_postage(tariff, tray)
-      and lines.sum(line => line.letters)
-        == (old lines).sum(line => line.letters) + tray.letters.size
+    @total.units == old @total.units + tray_postage(tariff, tray)
+      and @letter_count() == (old self).letter_count() + tray.letters.size
+      and every rate: Rate {
+        letters_charged(@lines, rate)
+          == letters_charged(old @lines, rate) + letters_at(tariff, tray, rate)
+      }
   }
 
   for done, letter in tray.letters {
-    invariant total >= 0 and adds_up(lines, total) and have_levels(tariff, lines)
-    invariant are_positions(positions, lines)
-    invariant total.units
-      == (old total).units + tray.letters[..done].sum(charged => price_in(tariff, tray, charged))
-    invariant lines.sum(line => line.letters) == (old lines).sum(line => line.letters) + done
+    invariant have_levels(tariff, @lines)
+    invariant @total.units
+      == old @total.units + tray.letters[..done].sum(charged => price_in(tariff, tray, charged))
+    invariant @letter_count() == (old self).letter_count() + done
     invariant every other: Rate {
-      letters_charged(lines, other)
-        == letters_charged(old lines, other) + tray.letters[..done].count(
+      letters_charged(@lines, other)
+        == letters_charged(old @lines, other) + tray.letters[..done].count(
           charged => tariff.rate_of(tray.area, charged.weight) == other
         )
     }
 
-    rate = tariff.rate_of(tray.area, letter.weight) else panic("a checked letter has a rate")
-    total = total.checked_add(rate.price) else fail PostageTooLarge {}
-    if positions.get(rate) is some(at) {
-      prove every line in lines { line.amount >= 0 }
-      lines[at].letters += 1
-      lines[at].amount += rate.price
-    } else {
-      positions[rate] = lines.size
-      lines.push(Line { rate, letters: 1, amount: rate.price })
-    }
+    @charge(tariff.rate_of(tray.area, letter.weight) else panic("a checked letter has a rate"))
+  }
+}
+
+fn Tally.charge(edit self, rate: Rate) {
+  @total = @total.checked_add(rate.price) else fail PostageTooLarge {}
+  if @positions.get(rate) is some(at) {
+    prove every line in @lines { line.amount >= 0 }
+    @lines[at].letters += 1
+    @lines[at].amount += rate.price
+  } else {
+    @positions[rate] = @lines.size
+    @lines.push(Line { rate, letters: 1, amount: rate.price })
   }
 }
 

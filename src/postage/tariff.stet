@@ -2,6 +2,7 @@
 // can hold.
 import json { Json }
 import ./areas { Area, Hierarchy, Name, form_a_hierarchy }
+import ./positions { are_positions }
 
 pub type Count = Int where it >= 1
 
@@ -73,13 +74,7 @@ pub type Tariff {
   claim @levels.all_distinct(level => level.name)
   claim every level in @levels { level.prices.size == @weight_steps.size }
   claim every area in @hierarchy.listed { has_level(@levels, area) }
-  claim are_positions(@level_positions, @levels)
-
-// Just the levels' names are there, each with its place in the list.
-spec fn are_positions(positions: Map<Text, Int>, levels: [Level]) -> Bool {
-  (every at, level in levels { positions.get(level.name) == at })
-    and every name, at in positions { 0 <= at < levels.size and levels[at].name == name }
-}
+  claim are_positions(@level_positions, @levels, level => Text(level.name))
 
 // The area's level is listed, and takes even one letter if there's no broader area.
 pub spec fn has_level(levels: [Level], area: Area) -> Bool {
@@ -128,7 +123,7 @@ pub fn Tariff.new(terms: Terms) -> Tariff {
 
   var level_positions = Map<Text, Int>()
   for done, level in terms.levels {
-    invariant are_positions(level_positions, terms.levels[..done])
+    invariant are_positions(level_positions, terms.levels[..done], listed => Text(listed.name))
 
     if level_positions.has(level.name) { fail TariffProblem.repeated_level(level.name) }
     if level.prices.size != steps.size { fail TariffProblem.wrong_price_count(level.name) }
