@@ -5,40 +5,50 @@ part of station
 // its being up to date. If it weren't, the harm would be a discount that's missed.
 data Directory { queued: Offers, standing: Offers }
 
-fn Station.directory_of(self, queue: [Load]) -> Directory {
+fn Station.directory_of(self, queue: Queue) -> Directory {
   claim never panics
   claim terminates
 
   Directory {
-    queued: Offers(List.filled_by(queue.size, at => @offer_of(:queued(at), queue))),
-    standing: Offers(List.filled_by(@standing.size, at => @offer_of(:standing(at), queue))),
+    queued: Offers(queue.loads.map(load => offer_of(load, kept: queue.kept_by(load)))),
+    standing: Offers(@standing.map(tray => offer_of(tray, kept: @minimum))),
   }
 }
 
-fn Station.offer_of(self, donor: Donor, queue: [Load], promised: Size = 0) -> Offer {
+fn offer_of(load: Load, kept: Int, promised: Size = 0) -> Offer {
+  proved require kept >= 0
   claim never panics
 
-  load = @load_of(queue, donor) else return Offer {}
   free_letters = load.capacity.letters - load.size()
   Offer {
     free_letters,
     free_weight: if free_letters > 0 { load.room } else { 0 },
-    lightest_spare: @next_spare(donor, load, promised),
+    lightest_spare: load.spare_after(promised, kept),
   }
 }
 
-// This has to be called whenever a load changes, or promises one of its letters to a top-up.
-fn Station.relist(
+// This has to be called whenever a standing tray is added, or gains letters.
+fn Station.relist_tray(self, at: Size, edit directory: Directory) {
+  proved require at < @standing.size
+  claim never panics
+  claim terminates
+
+  directory.standing.set(at, offer_of(@standing[at], kept: @minimum))
+}
+
+// This has to be called whenever a donor promises a letter to a top-up.
+fn Station.relist_donor(
   self,
   donor: Donor,
-  queue: [Load],
+  queue: Queue,
   edit directory: Directory,
-  promised: Size = 0,
+  promised: Size,
 ) {
   claim never panics
   claim terminates
 
-  offer = @offer_of(donor, queue, promised)
+  load = @load_of(queue, donor) else return
+  offer = offer_of(load, @kept_by(queue, donor, load), promised)
   match donor {
     :queued(at) => directory.queued.set(at, offer)
     :standing(at) => directory.standing.set(at, offer)
@@ -46,21 +56,11 @@ fn Station.relist(
 }
 
 // The plan has been carried out or given up, so nothing is promised any more.
-fn Station.relist_donors(self, plan: TopUp, queue: [Load], edit directory: Directory) {
+fn Station.relist_donors(self, plan: TopUp, queue: Queue, edit directory: Directory) {
   claim never panics
   claim terminates
 
-  for donor, _ in plan.gifts { @relist(donor, queue, edit directory) }
-}
-
-// Leaves only the queue's single letters on offer.
-fn Directory.unlist_groups(edit self, queue: [Load]) {
-  claim never panics
-  claim terminates
-
-  for at, load in queue {
-    if load.is_group() { @queued.set(at, Offer {}) }
-  }
+  for donor, _ in plan.gifts { @relist_donor(donor, queue, edit directory, promised: 0) }
 }
 
 fn Directory.donor_of(self, up_to: Mass, may_borrow: Bool) -> Donor? {

@@ -53,11 +53,18 @@ internal fn Load.size(self) -> Int { @pieces.size }
 internal fn Load.is_empty(self) -> Bool { @pieces.is_empty() }
 internal fn Load.weight(self) -> Mass { @capacity.weight - @room }
 
-// It's neither an emptied tray, nor a single letter that has left its tray.
+// A load that isn't a group is an emptied tray, or a loose letter: a single one that has left its
+// tray.
 internal fn Load.is_group(self) -> Bool { @size() > 1 or (@size() == 1 and @tray is not none) }
 
 // Counts from 0, which is the piece that `take_lightest` would return.
 internal fn Load.nth_lightest(self, rank: Int) -> Piece { @pieces[@pieces.size - 1 - rank] }
+
+// The weight of the letter that it would give after `given` others, if it has to keep `kept`.
+internal fn Load.spare_after(self, given: Size, kept: Int) -> Mass? {
+  if given >= @size() - kept { return none }
+  @nth_lightest(given).weight
+}
 
 internal fn Load.positions(self) -> List<Int> { @pieces.map(piece => piece.position).sorted() }
 

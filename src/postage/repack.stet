@@ -81,7 +81,7 @@ fn place_all(
   finished
 }
 
-// Settles an area's trays, and sends the groups that it can't place to wait at its parent.
+// Settles an area's trays, and sends the loads that it can't place to wait at its parent.
 fn finish_area(
   tariff: Tariff,
   name: Str,
@@ -168,21 +168,21 @@ fn label_all(area: Name, take loads: List<Load>, edit finished: List<Labeled>) {
 fn send_all(
   tariff: Tariff,
   area: Str,
-  take groups: List<Load>,
+  take loads: List<Load>,
   edit stations: Stations,
   letters: ProofOnly<[Letter]>,
 ) {
   proved require are_valid(stations, tariff, letters)
-  proved require every group in groups { is_load_for(group, area, tariff, letters) }
+  proved require every load in loads { is_load_for(load, area, tariff, letters) }
   claim are_valid(stations, tariff, letters)
-    and have_gained(stations, old stations, area, old groups)
+    and have_gained(stations, old stations, area, old loads)
   claim never panics
 
-  for done, group in take groups {
+  for done, load in take loads {
     invariant are_valid(stations, tariff, letters)
-      and have_gained(stations, old stations, area, (old groups)[..done])
+      and have_gained(stations, old stations, area, (old loads)[..done])
 
-    send(tariff, area, group, edit stations, letters)
+    send(tariff, area, load, edit stations, letters)
   }
 }
 

@@ -119,9 +119,9 @@ fn send_strays(tariff: Tariff, strays: [Piece], edit stations: Stations, letters
 
     code = letters[piece.position].postal_code
     area = tariff.hierarchy.narrowest_for(code) else panic("every address was checked")
-    var single = Load(none, tariff.capacity)
-    single.add(piece)
+    var loose = Load(none, tariff.capacity)
+    loose.add(piece)
     prove tariff.hierarchy.serves(area, code)
-    send(tariff, area, single, edit stations, proof_only(letters))
+    send(tariff, area, loose, edit stations, proof_only(letters))
   }
 }

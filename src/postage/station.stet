@@ -1,5 +1,6 @@
-// Decides which letters can travel in trays labeled with one area.
-part top_up, directory, proofs/top_up
+// Decides which letters can travel in trays labeled with one area. `place` has the order in which
+// the ways to place a load are tried.
+part queue, top_up, loans, directory, proofs/top_up
 
 import ./areas { Name }
 import ./load { Load, Piece, one_more }
@@ -10,7 +11,7 @@ internal data Station {
   minimum: Count,
   capacity: Capacity,
   standing: List<Load> = [],  // Trays that have this label and meet its minimum.
-  waiting: List<Load> = [],   // Undersized groups and single letters, which need a place.
+  waiting: List<Load> = [],   // Undersized groups and loose letters, which need a place.
 }
 
 // How many times a piece is in these loads.
@@ -54,7 +55,7 @@ internal spec fn all_have(loads: [Load], capacity: Capacity) -> Bool {
   every load in loads { load.capacity == capacity }
 }
 
-// Places the waiting groups, and returns what has to go to a broader area.
+// Places the waiting loads, and returns what has to go to a broader area.
 internal fn Station.place_waiting(edit self) -> List<Load> {
   proved require @is_valid()
   claim is_progress(self, result, old self, old @waiting)
@@ -62,43 +63,22 @@ internal fn Station.place_waiting(edit self) -> List<Load> {
   claim never panics
   claim terminates
 
-  if not @can_lend_to_all() { return @place(may_take_from_groups: true) }
+  // Letting any load give letters to another's top-up saves loans, so that's preferred.
+  if not @can_lend_to_all() { return @place(:any_load) }
 
-  // Topping up one group from another saves loans, but can leave the other too short to borrow.
-  untouched = self
-  left = @place(may_take_from_groups: true)
-  if left.is_empty() { return left }
-  self = untouched
-  @place(may_take_from_groups: false)
-}
-
-// Several groups are waiting, and loans within the limit are sure to bring them all to the minimum.
-fn Station.can_lend_to_all(self) -> Bool {
-  proved require @is_valid()
-  claim never panics
-  claim terminates
-
-  var groups = 0, spare: i128 = 0
-  for load in @waiting {
-    if not load.is_group() { continue }
-    short = @minimum - load.size()
-    if short > @loan_limit() { return false }
-    groups += 1
-    spare -= short
+  // But a group that has given letters may be left too short to borrow, which rule 13 forbids here.
+  // Only trying shows whether it will be, so that's done on a copy.
+  var trial = self
+  if trial.place(:any_load).is_empty() {
+    self = trial
+    return []
   }
 
-  for tray in @standing { spare += tray.size() - @minimum }
-  groups > 1 and spare >= 0 and @has_one_weight()
+  @place(:loose_letters_only)
 }
 
-fn Station.has_one_weight(self) -> Bool {
-  weight = @waiting.first_where(load => not load.is_empty())?.nth_lightest(0).weight
-  @waiting.all(load => load.pieces.all(piece => piece.weight == weight))
-    and @standing.all(load => load.pieces.all(piece => piece.weight == weight))
-}
-
-// The largest groups are placed first.
-fn Station.place(edit self, may_take_from_groups: Bool) -> List<Load> {
+// Each step gets what the one before couldn't place, and makes more work for staff than that one.
+fn Station.place(edit self, givers: Givers) -> List<Load> {
   proved require @is_valid()
   claim is_progress(self, result, old self, old @waiting)
   claim if @minimum == 1 { result.is_empty() }
@@ -106,88 +86,100 @@ fn Station.place(edit self, may_take_from_groups: Bool) -> List<Load> {
   claim terminates
 
   trays_needed = @fewest_trays()
-  var groups = replace(edit @waiting, [])
-  groups.sort_by(group => (-group.size(), group.weight()))
-  unplaced = @place_whole(groups, trays_needed, may_take_from_groups)
+  var largest_first = replace(edit @waiting, [])
+  largest_first.sort_by(load => (-load.size(), load.weight()))
 
-  // A group is split up only as a last resort, since that's the most work for staff.
-  left = @pool(unplaced)
-  @split_up(left)
+  unplaced = @place_whole(Queue(largest_first, givers), trays_needed)
+  unpooled = @pool(Queue(unplaced, :any_load))
+  @split_up(unpooled)
 }
 
-// Returns the groups that can neither make a tray nor be merged into one.
-fn Station.place_whole(
-  edit self,
-  take groups: List<Load>,
-  trays_needed: i128,
-  may_take_from_groups: Bool,
-) -> List<Load> {
-  proved require @is_valid() and all_have(groups, @capacity)
-  claim is_progress(self, result, old self, old groups)
+// Tops up each load or merges it into a standing tray, and returns those for which neither works.
+fn Station.place_whole(edit self, take waiting: Queue, trays_needed: i128) -> List<Load> {
+  proved require @is_valid() and all_have(waiting.loads, @capacity)
+  claim is_progress(self, result, old self, (old waiting).loads)
   claim if @minimum == 1 { result.is_empty() }
   claim never panics
   claim terminates
 
-  // Groups leave the queue at its end, so the others keep their places in the directory.
-  var queue = groups
-  queue.reverse()
+  var queue = waiting
   var directory = @directory_of(queue)
-  if not may_take_from_groups { directory.unlist_groups(queue) }
 
   // Once a single letter has failed to start a tray, those that are no lighter needn't try.
   var failed_weight: Mass? = none, unplaced = List<Load>()
-  while not queue.is_empty() {
-    invariant is_progress(self, unplaced + queue, old self, old groups)
+  while not queue.loads.is_empty() {
+    invariant is_progress(self, unplaced + queue.loads, old self, (old waiting).loads)
     invariant if @minimum == 1 { failed_weight is none and unplaced.is_empty() }
-    decreases queue.size
+    decreases queue.loads.size
 
-    spec queued = queue
-    var group = queue.pop() else panic("the queue isn't empty")
-    directory.queued.set(queue.size, Offer {})
-    prove queued == queue + [group]
-    prove is_progress(self, unplaced + [group] + queue, old self, old groups)
-    if group.is_empty() { continue }
+    spec queued = queue.loads
+    var load = queue.loads.pop() else panic("the queue isn't empty")
+    directory.queued.set(queue.loads.size, Offer {})
+    prove queued == queue.loads + [load]
+    prove is_progress(self, unplaced + [load] + queue.loads, old self, (old waiting).loads)
+    if load.is_empty() { continue }
 
-    // Trays that are sure to be needed are started first, while there are letters to fill them.
-    if @standing.size >= trays_needed and @merge_whole(edit group, edit directory) { continue }
-    is_hopeless = group.size() == 1 and failed_weight is some(weight) and group.weight() >= weight
+    // A merge needs no loan, so it goes first if there are trays enough. Otherwise a top-up does,
+    // to start the trays that are sure to be needed while there are letters to fill them.
+    if @standing.size >= trays_needed and @merge_whole(edit load, edit directory) { continue }
+    is_hopeless = load.size() == 1 and failed_weight is some(weight) and load.weight() >= weight
     if not is_hopeless {
-      if @top_up(edit group, edit queue, edit directory) {
-        @stand(group, edit directory)
+      if @top_up(edit load, edit queue, edit directory) {
+        @stand(load, edit directory)
         continue
       }
 
-      if group.size() == 1 { failed_weight = group.weight() }
+      if load.size() == 1 { failed_weight = load.weight() }
     }
 
-    if not @merge_whole(edit group, edit directory) { unplaced.push(group) }
+    if not @merge_whole(edit load, edit directory) { unplaced.push(load) }
   }
 
   unplaced
+}
+
+// Empties the load into one standing tray, or returns false if none has room for all of it.
+fn Station.merge_whole(edit self, edit load: Load, edit directory: Directory) -> Bool {
+  proved require @is_valid()
+  claim if result {
+    is_progress(self, [], old self, [old load])
+  } else {
+    self == old self and load == old load
+  }
+
+  claim never panics
+
+  at = directory.standing.last(:room(load.size(), load.weight())) else return false
+  if at >= @standing.size or not @standing[at].has_room(load.size(), load.weight()) { return false }
+
+  @standing[at].fill_from(edit load)
+  @relist_tray(at, edit directory)
+  true
 }
 
 fn Station.stand(edit self, take tray: Load, edit directory: Directory) {
   claim self == Station { ..old self, standing: old @standing + [old tray] }
 
   @standing.push(tray)
-  @relist(:standing(@standing.size - 1), [], edit directory)
+  @relist_tray(@standing.size - 1, edit directory)
 }
 
-// No group could be topped up as it is, but their lighter letters may still make trays together.
-// Returns what's left of the groups.
-fn Station.pool(edit self, take groups: List<Load>) -> List<Load> {
-  proved require @is_valid() and all_have(groups, @capacity)
-  claim is_progress(self, result, old self, old groups) and result.size == (old groups).size
+// No load could be topped up as it is, but their lighter letters may still make trays together.
+// Returns what's left of the loads.
+fn Station.pool(edit self, take unplaced: Queue) -> List<Load> {
+  proved require @is_valid() and all_have(unplaced.loads, @capacity)
+  claim is_progress(self, result, old self, (old unplaced).loads)
+    and result.size == (old unplaced).loads.size
   claim never panics
   claim terminates
 
-  var queue = groups
-  queue.reverse()
+  var queue = unplaced
   var directory = @directory_of(queue)
 
-  // The groups are undersized, so they make fewer trays than there are groups.
-  for _ in 0..queue.size {
-    invariant is_progress(self, queue, old self, old groups) and queue.size == (old groups).size
+  // The loads are undersized, so they make fewer trays than there are loads.
+  for _ in 0..queue.loads.size {
+    invariant is_progress(self, queue.loads, old self, (old unplaced).loads)
+      and queue.loads.size == (old unplaced).loads.size
 
     var pooled = Load(none, @capacity)
     plan = @plan_top_up(pooled, queue, edit directory, loan_limit: 0) else break
@@ -198,60 +190,61 @@ fn Station.pool(edit self, take groups: List<Load>) -> List<Load> {
     @stand(pooled, edit directory)
   }
 
-  queue.reverse()
-  queue
+  queue.loads.reverse()
+  queue.loads
 }
 
-// If a group gave most of its letters, it's less work to take the others out of its tray.
-fn take_over_tray(edit pooled: Load, edit queue: List<Load>, gifts: [Gift]) {
-  proved require all_have(queue, pooled.capacity)
+// If a load gave most of its letters, it's less work to take the others out of its tray.
+fn take_over_tray(edit pooled: Load, edit queue: Queue, gifts: [Gift]) {
+  proved require all_have(queue.loads, pooled.capacity)
   claim pooled.pieces == (old pooled).pieces and pooled.capacity == (old pooled).capacity
-  claim queue.size == (old queue).size and all_have(queue, pooled.capacity)
-  claim every piece: Piece { copies(queue, piece) == copies(old queue, piece) }
+  claim queue.loads.size == (old queue).loads.size and all_have(queue.loads, pooled.capacity)
+  claim every piece: Piece { copies(queue.loads, piece) == copies(old queue.loads, piece) }
   claim every tray: Name {
-    users(queue, tray) + users([pooled], tray) == users(old queue, tray) + users([old pooled], tray)
+    users(queue.loads, tray) + users([pooled], tray)
+      == users(old queue.loads, tray) + users([old pooled], tray)
   }
 
   claim never panics
 
   largest = gifts.max_by(gift => gift.value) else return
   if largest.key is :queued(at)
-      and edit queue.get(at) is some(giver)
+      and edit queue.loads.get(at) is some(giver)
       and largest.value > giver.size() {
     pooled.swap_trays(edit giver)
   }
 }
 
-// Fills the standing trays' spare room from the groups, and returns what's left of those.
-fn Station.split_up(edit self, take groups: List<Load>) -> List<Load> {
-  proved require @is_valid() and all_have(groups, @capacity)
-  claim is_progress(self, result, old self, old groups) and result.size <= (old groups).size
+// Fills the standing trays' spare room from the loads, and returns what's left of those.
+fn Station.split_up(edit self, take loads: List<Load>) -> List<Load> {
+  proved require @is_valid() and all_have(loads, @capacity)
+  claim is_progress(self, result, old self, old loads) and result.size <= (old loads).size
   claim never panics
   claim terminates
 
-  var directory = @directory_of([]), left = List<Load>()
-  for done, next in take groups {
-    invariant is_progress(self, left, old self, (old groups)[..done]) and left.size <= done
+  var directory = @directory_of(Queue {}), left = List<Load>()
+  for done, next in take loads {
+    invariant is_progress(self, left, old self, (old loads)[..done]) and left.size <= done
 
-    var group = next
-    @spread(edit group, edit directory)
-    if not group.is_empty() { left.push(group) }
+    var load = next
+    @spread(edit load, edit directory)
+    if not load.is_empty() { left.push(load) }
   }
 
   left
 }
 
-fn Station.spread(edit self, edit group: Load, edit directory: Directory) {
-  proved require @is_valid() and group.capacity == @capacity
-  claim is_progress(self, [group], old self, [old group])
+fn Station.spread(edit self, edit load: Load, edit directory: Directory) {
+  proved require @is_valid() and load.capacity == @capacity
+  claim is_progress(self, [load], old self, [old load])
 
   // Each tray that's found takes at least one letter.
-  for _ in 0..group.size() {
-    if group.is_empty() { break }
-    at = directory.standing.first(:room(1, group.nth_lightest(0).weight)) else break
+  for _ in 0..load.size() {
+    if load.is_empty() { break }
+    at = directory.standing.first(:room(1, load.nth_lightest(0).weight)) else break
     if at >= @standing.size { break }
-    @standing[at].fill_from(edit group)
-    @relist(:standing(at), [], edit directory)
+    @standing[at].fill_from(edit load)
+    @relist_tray(at, edit directory)
   }
 }
 
@@ -279,25 +272,4 @@ fn totals(loads: [Load]) -> (i128, i128) {
   }
 
   (letters, weight)
-}
-
-// Empties the group into one standing tray, or returns false if none has room for all of it.
-fn Station.merge_whole(edit self, edit group: Load, edit directory: Directory) -> Bool {
-  proved require @is_valid()
-  claim if result {
-    is_progress(self, [], old self, [old group])
-  } else {
-    self == old self and group == old group
-  }
-
-  claim never panics
-
-  at = directory.standing.last(:room(group.size(), group.weight())) else return false
-  if at >= @standing.size or not @standing[at].has_room(group.size(), group.weight()) {
-    return false
-  }
-
-  @standing[at].fill_from(edit group)
-  @relist(:standing(at), [], edit directory)
-  true
 }
