@@ -36,8 +36,8 @@ Input:
 - A tray list that already breaks a rule is refused, even if the changes would put it right.
 - One change that can't be made refuses them all. That's an unknown letter, a new address that no
   area serves, or pages that make a letter too heavy for every weight step or for an empty tray.
-- A letter's extra pages add up, and its last address counts. Only that one has to be served, but the
-  command refuses a control character in any of them.
+- A letter's extra pages add up, and its last address counts. Only that one has to be served, but
+  the command refuses a control character in any of them.
 - A withdrawal cancels the letter's earlier changes, and may be repeated. Any other change after it
   is refused.
 - Ids, names and postal codes are compared exactly. Postal codes are ASCII, and 20001-1234 is served
@@ -45,12 +45,12 @@ Input:
 - A price, a weight or the fee's percent may be written in quotes.
 
 Repacking:
-- A letter whose tray no longer serves it starts again from its own narrowest area. Any other changed
-  letter starts in its tray, and may then be moved like the rest, as when it's lent.
+- A letter whose tray no longer serves it starts again from its own narrowest area. Any other
+  changed letter starts in its tray, and may then be moved like the rest, as when it's lent.
 - An overweight tray gives up its heaviest letters, which also start again from their own areas.
-- An undersized group or a loose letter is merged whole into a tray for its area, or topped up to the
-  minimum. Failing that, the lighter letters of all that are left are pooled, if they make a tray.
-  The others fill what room the area's trays have, and the rest move up to the parent area.
+- An undersized group or a loose letter is merged whole into a tray for its area, or topped up to
+  the minimum. Failing that, the lighter letters of all that are left are pooled, if they make a
+  tray. The others fill what room the area's trays have, and the rest move up to the parent area.
 - A top-up first uses loose letters and those of smaller groups. If that would break rule 13, no
   group in the area gives letters to another's top-up.
 - A top-up may then borrow, within rule 12's limit, from the spare letters of trays with the same

@@ -1,48 +1,50 @@
 # Letters pulled from mailings
 
-A library that recalculates prepaid bulk postage when letters are withdrawn, readdressed or given
-extra pages, and a small command that drives it. It merges trays that fall below their discount
-minimums into broader ones, and returns repacking instructions, an amended postage statement and the
-balance or refund. It can also account for every cent of that, by letter, cause and tray.
+This program works out what to do when letters in a sorted, prepaid bulk mailing are withdrawn,
+readdressed or given extra pages. A tray earns a discount only if it holds enough letters for one
+area, so a few changes can cost many letters theirs. The program tops up or merges the trays that
+fall short. It then gives staff the repacking instructions, an amended postage statement and the
+balance or refund, and it can account for every cent of the change in postage.
 
-## The command
+It's [a library](#the-library), with a small command that drives it.
+
+## Amending a mailing
+
+The command reads three files: the postal service's tariff, the list of the trays that were paid
+for, and the changes. Run this in the project's top folder to build it and try the example:
 
     stet build
     tmp/main example/tariff.json example/trays.csv example/changes.csv --save tmp/repacked.csv
 
-That prints [example/report.txt](example/report.txt). `--save` is optional, and writes the repacked
-tray list, which is the one to use for any later changes. `--account FILE` is optional too, and
-writes [the account](#the-account). Neither may name an input, or the same file as the other.
+It saves the repacked tray list, and prints this report:
 
-`--paid AMOUNT` settles against the amount on the post office's receipt, in place of the tray list's
-postage. It's digits, with no decimal places or one or two, as in `8`, `8.3` or `8.30`, from 0 to
-999999999999.99. "Already paid" then shows it, and if the two differ, the report ends with a sentence
-such as "The tray list comes to 8.30, which is 0.20 less than was paid." The amount isn't saved.
+    Repacking instructions
+    1. In tray T1, withdraw L02.
+    2. In tray T2, readdress L07 to 02134.
+    3. In tray T3, add 1 page to L10.
+    4. Start tray new-1, labeled mixed.
+    5. From tray T2 to tray new-1, move L07.
+    6. From tray T3 to tray new-1, move L10.
+    7. From tray T2 to tray T1, move the remaining 3 letters.
+    8. Relabel tray T1 from 20001 to 200.
+    9. Remove the empty tray T2.
+    If a tray is full, set its new letters aside until the others have been taken out.
 
-The command exits with 1 if the input is refused, 2 for a wrong argument or a file that can't be
-read, and 3 if the results can't be written. Giving an option twice is a wrong argument.
-A million letters take about 2 seconds, or about 5 if every one changes, even with thousands of
-levels.
+    Amended postage statement
+    Level      Weight up to  Letters   Price  Amount
+    5-digit              28        5  0.5930  2.9650
+    3-digit              28        6  0.6410  3.8460
+    full-rate            28        1  0.7800  0.7800
+    full-rate            56        1  1.0700  1.0700
+    Total                         13          8.6610
 
-The files have no totals and no record of earlier changes, so the command has two limits:
-- It may not notice a file that's cut short. A last weight of 25 that's cut to 2 is believed.
-- It may not notice changes that are run twice. On the saved list, their pages are added again.
+    Amended postage  8.66
+    Already paid     8.30
+    Balance due      0.36
 
-It has these limits too:
-- The saved list has only its five columns.
-- The report is lost if it's redirected to an output's file.
-- Ids that merely look alike are accepted.
-- Ids are written exactly, even if a spreadsheet would take one as a formula.
-- Hundreds of thousands of tiny trays for one area can take a minute.
+[NOTES.md](NOTES.md) says how trays are repacked.
 
-Each row of the tray list and the changes has to be on one line. A file is refused if any cell has a
-line feed or a carriage return in it, even in the header or a column that isn't read, so a note of
-two lines is refused too. The message names the file and the line on which the row begins.
-
-An id, a name or a postal code is refused, in any of the three files, if it has a control character,
-a line break or a direction mark, since the report couldn't show it. The message names the file and,
-for CSV, the line. Spaces and tabs around a cell don't count, nor do columns that aren't read. The
-library returns ids exactly, so it doesn't refuse them.
+## The three files
 
 **The tariff** is JSON, as in [example/tariff.json](example/tariff.json). Weights have up to three
 decimal places, in any one unit, and prices have up to four.
@@ -54,8 +56,8 @@ decimal places, in any one unit, and prices have up to four.
 | `weight_steps` | The most that a letter may weigh at each price, lightest first |
 | `levels` | Each sort level's `name`, the `minimum` number of letters in a tray, and its `prices`, one for each weight step |
 | `areas` | Each area's `name`, `level`, `parent` and postal `codes` |
-| `code_characters` | Optional. A text with the characters that a `?` stands for, in place of the digits |
-| `withdrawal_fee_percent` | Optional, and 0 if it's left out. The share of the withdrawn letters' postage that the post office keeps, from 0 to 100, with up to two decimal places |
+| `code_characters` | An optional text with the characters that a `?` stands for, in place of the digits |
+| `withdrawal_fee_percent` | The share of the withdrawn letters' postage that the post office keeps, from 0 to 100, with up to two decimal places. It's 0 if it's left out |
 
 The fee counts in the balance or refund, and can turn a refund into a balance due. Unless it comes
 to 0.00, the report shows it below the amended postage.
@@ -69,8 +71,8 @@ An address belongs to the area whose code matches it with the fewest `?`s, and i
 every area above that one. An area with no parent takes whatever is left, so its level's minimum has
 to be 1.
 
-**The tray list** is CSV with a row for each letter: `tray,area,letter,postal_code,weight`. `area` is
-the tray's label.
+**The tray list** is CSV with a row for each letter, as in [example/trays.csv](example/trays.csv).
+Its columns are `tray,area,letter,postal_code,weight`, where `area` is the tray's label.
 
 **The changes** are CSV too:
 
@@ -79,11 +81,42 @@ the tray's label.
     L07,readdress,02134
     L10,add_pages,1
 
+In both CSV files, the columns may come in any order, and any others aren't read. Spaces and tabs
+around a cell don't count.
+
+Each row of the tray list and the changes has to be on one line. A file is refused if any cell has a
+line feed or a carriage return in it, even in the header or a column that isn't read, so a note of
+two lines is refused too. The message names the file and the line on which the row begins.
+
+An id, a name or a postal code is refused, in any of the three files, if it has a control character,
+a line break or a direction mark, since the report couldn't show it. The message names the file and,
+for CSV, the line. The library returns ids exactly, so it doesn't refuse them.
+
+## Options and exit codes
+
+The command has three options, and each may be given once.
+
+- `--save FILE` writes the repacked tray list, which is the one to use for any later changes.
+- `--account FILE` writes [the account](#the-account).
+- `--paid AMOUNT` settles against the amount on the post office's receipt, in place of the tray
+  list's postage.
+
+Neither `--save` nor `--account` may name an input, or the same file as the other.
+
+The amount for `--paid` is digits, with no decimal places or one or two, as in `8`, `8.3` or `8.30`,
+from 0 to 999999999999.99. "Already paid" then shows it. If it differs from the tray list's postage,
+the report ends with a sentence such as "The tray list comes to 8.30, which is 0.20 less than was
+paid." The amount isn't saved.
+
+The command exits with 1 if the input is refused, 2 for a wrong argument or a file that can't be
+read, and 3 if the results can't be written.
+
 ## The account
 
 `--account` writes a row for each change in a letter's price, as in
-[example/account.csv](example/account.csv). `tray` is the one that the letter was paid in, `new_tray`
-is where it ends up, and `amount` is the new price less the old. Any cause may lower a price.
+[example/account.csv](example/account.csv). `tray` is the one that the letter was paid in,
+`new_tray` is where it ends up, and `amount` is the new price less the old. Any cause may lower a
+price.
 
 | Cause | The price goes |
 |-|-|
@@ -101,9 +134,34 @@ The report then has two more tables. "Why the postage changed" adds up each caus
 first, and ties as the trays were listed. The fee isn't postage, so it's in neither the account nor
 these tables.
 
+## Limits
+
+The repacking can miss a discount:
+- It favors narrow areas and few moves, and doesn't search for the cheapest possible sort.
+- An area's short trays are sure to get the loans that would keep their discount only if its letters
+  all weigh the same, as rule 13 in [NOTES.md](NOTES.md) says. One extra page in the area can cost
+  some of their letters that discount.
+
+A million letters take about 2 seconds, or about 5 if every one changes, even with thousands of
+levels. Some input is slower:
+- Hundreds of thousands of tiny trays for one area can take a minute.
+- A hierarchy that's a thousand areas deep takes 6.6 seconds for 100,000 letters, against 0.2 for
+  one that's five deep.
+
+The files have no totals and no record of earlier changes, so the command may not notice two
+mistakes:
+- A file may be cut short. A last weight of 25 that's cut to 2 is believed.
+- Changes may be run twice. On the saved list, their pages are added again.
+
+The command has these limits too:
+- The saved list has only its five columns.
+- The report is lost if it's redirected to an output's file.
+- Ids that merely look alike are accepted.
+- Ids are written exactly, even if a spreadsheet would take one as a formula.
+
 ## The library
 
-It's in src/postage/, and does no input or output. From a file in src/:
+The library is in src/postage/, and does no input or output. A file in src/ can use it like this:
 
 ```stet
 import json
@@ -123,18 +181,18 @@ pub fn pull_letter(tariff_json: Str, trays: [Tray]) -> Text {
 }
 ```
 
-`Terms` has the tariff's fields, and may leave out the optional ones too. An `Amendment` also has the
-`instructions`, the repacked `trays`, the `paid` and `amended` statements, and the `withdrawal_fee`.
-[NOTES.md](NOTES.md) says how trays are repacked. That favors narrow areas and few moves, but doesn't
-search for the cheapest possible sort.
+`Terms` has the tariff's fields, and may leave out the optional ones too. An `Amendment` also has
+the `instructions`, the repacked `trays`, the `paid` and `amended` statements, and the
+`withdrawal_fee`.
 
 To settle against a receipt, add its amount, as in `amend(tariff, trays, changes, receipt: 8.50)`.
 That's a `Receipt`, from ./postage/statement, and `Receipt.of(amount)` returns none if it's out of
-range. The amendment's `already_paid` is that amount, or without one, the `paid` statement's postage.
+range. The amendment's `already_paid` is that amount, or without one, the `paid` statement's
+postage.
 
-`amend_with_account`, in ./postage/account, takes the same arguments, and returns the `Amendment` and
-its `Account`. That has the `rows`, the first table's `by_cause`, `rounding` and `total`, and the
-second's `repacking_by_tray`.
+`amend_with_account`, in ./postage/account, takes the same arguments, and returns the `Amendment`
+and its `Account`. That has the `rows`, the first table's `by_cause`, `rounding` and `total`, and
+the second's `repacking_by_tray`.
 
 ## What's proved, checked and tested
 
@@ -190,23 +248,26 @@ The main claims are on `amend`, in [src/postage/amendment.stet](src/postage/amen
   a cent either way, those lines come to the amended postage less the tray list's.
 - The trays' lines add up to the `repacking` line.
 
-**Proved of borrowing:** when a tray is topped up to its minimum, it borrows no more than half of
-that minimum, rounded down, from the trays that already meet theirs.
+**Proved of the repacking,** by the claims on `repack` and `top_up`:
+- A changed tray that still meets every rule is kept, with its label. Each of its remaining letters
+  is still in a tray with that label.
+- When a tray is topped up to its minimum, it borrows no more than half of that minimum, rounded
+  down, from the trays that already meet theirs.
 
 **Also checked on every call.** The repacked trays are audited against the rules on letters,
 minimums, capacity and untouched trays. It's proved that they pass, so the audit only matters in a
 build whose proofs weren't run, where a wrong answer would panic.
 
-**Only tested:**
+**The rest is only tested:**
 - Reading and writing the files, and printing the report. The printed sentences are read back and
   followed, on random mailings and on ones of 200,000 letters.
 - That each line of a CSV file that isn't empty is read as a row of its own, or the file is refused.
 - That the command refuses the ids, names and postal codes that it couldn't print.
 - That an instruction names no unknown letter, that a tray is started before letters are moved to
   it, and the count in "move the remaining 3 letters".
-- That a changed tray keeps any discount. The proofs would allow all its letters to go at the full
-  rate. Tests check that letters don't move to a broader area past a tray with room for them, or
-  when they could make a tray of their own.
+- That letters keep any discount when the changes leave their tray breaking a rule. The proofs would
+  allow all of that tray's letters to go at the full rate. Tests check that letters don't move to a
+  broader area past a tray with room for them, or when they could make a tray of their own.
 - That an area's undersized groups keep their discount when loans within the limit would do for them
   all, and its letters all weigh the same. That's tried on one group at minimums of up to 1,001, and
   on up to six at minimums of up to 201.
@@ -221,3 +282,7 @@ build whose proofs weren't run, where a wrong answer would panic.
 - The time that a repacking or an account takes, with a small tariff or a large one.
 - That each other kind of bad tariff is refused, the reason that a refusal gives, and the order of a
   statement's lines.
+
+To check it all, run `stet prove --thorough`, and then `stet test --thorough --scripts`. A module's
+tests are beside it, and the whole command's are in src/scenes/. The scripts in test/ run the built
+program, on real links and on large mailings.
